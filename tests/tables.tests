@@ -1,0 +1,36 @@
+import overload { Recovery, Step, Table }
+
+const slowly = Recovery { percent: 10, per: 1m }
+
+fn table_of(rows: [(Int, Duration)], recovery: Recovery = slowly) -> Table<Text> {
+  Table.new(rows.map(((level, permitted)) => Step { level, permitted }), recovery, "stop")
+}
+
+test "a step covers the levels from its own up to the next" {
+  motor = table_of([(110, 10m), (150, 1m), (600, 0s)])
+  expect motor.permitted(Int.min_value()) is none and motor.permitted(109) is none
+  expect motor.permitted(110) == 10m and motor.permitted(149) == 10m
+  expect motor.permitted(150) == 1m and motor.permitted(599) == 1m
+  expect motor.permitted(600) == 0s and motor.permitted(Int.max_value()) == 0s
+  expect motor.outcome == "stop"
+}
+
+test "steps may come in any order, share a duration and have negative levels" {
+  freezer = table_of([(0, 5m), (-15, 1h), (-5, 5m)])
+  expect freezer.permitted(-16) is none and freezer.permitted(-15) == 1h
+  expect freezer.permitted(-5) == 5m and freezer.permitted(0) == 5m
+}
+
+test "a table that makes no sense is refused" {
+  expect table_of([]) fails :no_steps
+  expect table_of([(1, 1s), (2, -1us)]) fails :negative_duration(2)
+  expect table_of([(1, 2s), (2, 1s), (1, 3s)]) fails :repeated_level(1)
+  expect table_of([(2, 2s), (1, 1s)]) fails :longer_than_lower_level(2)
+  expect table_of([(1, 1s)], Recovery { percent: -1, per: 1s }) fails :invalid_recovery
+  expect table_of([(1, 1s)], Recovery { percent: 1, per: each(0s, -1s) }) fails :invalid_recovery
+}
+
+test "a refusal names the step" {
+  message = "{table_of([(1, 1s), (2, 2s)]).outcome}" catch e { "{e}" }
+  expect message == "level 2 is permitted for longer than a lower level"
+}
