@@ -7,6 +7,7 @@ pub module
 must only panic explicitly
 
 import ./src/curve { Curve }
+import ./src/meter { Meter, beginning }
 
 pub type Step = curve.Step
 pub type Recovery = curve.Recovery
@@ -28,3 +29,68 @@ pub fn Table.new(steps: [Step], recovery: Recovery, take outcome: Outcome) -> Ta
 
 // Returns how long a steady level is permitted from fresh, or none if it's below every step.
 pub fn Table.permitted(self, level: Int) -> Duration? { @curve.permitted(level) }
+
+// `table` is the position of the table in the list that you gave.
+pub data Trip<Outcome: Owned + Copy> { at: Duration, table: Size, outcome: Outcome }
+
+// A sample was earlier than the one before it.
+pub data OutOfOrder { at: Duration, previous: Duration }
+
+OutOfOrder is Shown {
+  fn text(self) -> Text { "a sample at {@at} came after one at {@previous}" }
+}
+
+// Applies several tables to one changing level. Each table is followed by itself, so one that has
+// tripped doesn't stop the others. Methods name a table by its position in the list.
+pub type Monitor<Outcome: Owned + Copy> {
+  pub readonly tables: List<Table<Outcome>>,
+  meters: List<Meter>,
+  now: Duration,
+}
+  claim @meters.size == @tables.size
+
+// Every table starts fresh, and uses nothing before the first sample.
+pub fn Monitor.new(tables: [Table<Outcome>]) -> Monitor<Outcome> {
+  Monitor { tables: copy tables, meters: List.filled(tables.size, Meter.fresh()), now: beginning }
+}
+
+// Says that the level is `level` from `at` until the next sample. Times count from any origin that
+// you choose, and may repeat, but can't go back.
+//
+// Returns the trips up to and including `at` that haven't been returned before, each with its exact
+// time. The earliest comes first, and ties are in the order of the tables.
+pub fn Monitor.sample(edit self, at: Duration, level: Int) -> List<Trip<Outcome>> fails OutOfOrder {
+  claim fails == (at < old @now)
+  claim if fails { identical(self, old self) }
+
+  if at < @now { fail OutOfOrder { at, previous: @now } }
+
+  var trips = List<Trip<Outcome>>()
+  for index, table in @tables {
+    edit meter = @meters[index]
+    had_tripped = meter.has_tripped(@now)
+    meter = meter.observed(table.curve, at, level)
+    if not had_tripped and meter.trip_time is some(time) and time <= at {
+      trips.push(Trip { at: time, table: index, outcome: table.outcome })
+    }
+  }
+
+  @now = at
+  trips.sort_by(trip => trip.at)
+  trips
+}
+
+// Returns the fraction of a table's tolerance that was used as of the latest sample, from 0 to 1.
+// It's rounded to a float for you to show, but trips are worked out exactly.
+pub fn Monitor.used(self, table: Size) -> F64 {
+  require table < @tables.size
+
+  @meters[table].usage_at(@tables[table].curve, @now).fraction()
+}
+
+// Returns when a table tripped, or else when it will if the level holds, or none if it won't.
+pub fn Monitor.trip_time(self, table: Size) -> Duration? {
+  require table < @tables.size
+
+  @meters[table].trip_time
+}

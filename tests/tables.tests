@@ -1,10 +1,5 @@
-import overload { Recovery, Step, Table }
-
-const slowly = Recovery { percent: 10, per: 1m }
-
-fn table_of(rows: [(Int, Duration)], recovery: Recovery = slowly) -> Table<Text> {
-  Table.new(rows.map(((level, permitted)) => Step { level, permitted }), recovery, "stop")
-}
+import overload { Recovery }
+import ./helpers { table_of }
 
 test "a step covers the levels from its own up to the next" {
   motor = table_of([(110, 10m), (150, 1m), (600, 0s)])

@@ -1,0 +1,81 @@
+import overload { Monitor, OutOfOrder, Recovery, Trip }
+import ./helpers { table_of }
+
+const longest = Duration.from_seconds(Int.max_value())
+
+fn motor() -> Monitor<Text> { Monitor.new([table_of([(110, 9m), (150, 3m), (600, 0s)])]) }
+
+fn stop_at(at: Duration) -> List<Trip<Text>> { [Trip { at, table: 0, outcome: "stop" }] }
+
+test "a steady level trips after exactly its listed duration, and is reported once" {
+  var monitor = motor()
+  start = each(-1h, 0s, 7us)
+  expect monitor.sample(start, 150) == [] and monitor.trip_time(0) == start + 3m
+  expect monitor.sample(start + 3m - 1us, 150) == []
+  expect monitor.sample(start + 3m, each(0, 150, 600)) == stop_at(start + 3m)
+  expect monitor.sample(start + 1h, 600) == [] and monitor.trip_time(0) == start + 3m
+}
+
+test "a trip between samples has its own time" {
+  var monitor = motor()
+  _ = monitor.sample(0s, 110)
+  expect monitor.sample(1h, 0) == stop_at(9m) and monitor.used(0) == 1.0
+}
+
+test "a step of 0s trips in the sample that reaches it" {
+  var monitor = motor()
+  expect monitor.sample(5s, 600) == stop_at(5s) and monitor.used(0) == 1.0
+}
+
+test "tolerance used at one level carries over to the next" {
+  var monitor = motor()
+  _ = monitor.sample(0s, 110)
+  _ = monitor.sample(3m, 150)
+  expect monitor.used(0) == 1.0 / 3.0 and monitor.trip_time(0) == 5m
+}
+
+test "a level that falls just in time doesn't trip" {
+  var monitor = motor()
+  _ = monitor.sample(0s, 150)
+  expect monitor.sample(3m - 1us, 109) == [] and monitor.trip_time(0) is none
+}
+
+test "tolerance comes back at the recovery rate, and a long rest earns no extra time" {
+  var monitor = motor()
+  _ = monitor.sample(0s, 150)
+  _ = monitor.sample(90s, 100)
+  _ = monitor.sample(210s, 100)
+  expect monitor.used(0) == 0.3
+  _ = monitor.sample(24h, 150)
+  expect monitor.used(0) == 0.0 and monitor.trip_time(0) == 24h + 3m
+}
+
+test "with a recovery of 0 percent, nothing comes back" {
+  var quota = Monitor.new([table_of([(1, 10s)], Recovery { percent: 0, per: 1s })])
+  _ = quota.sample(0s, 1)
+  _ = quota.sample(4s, 0)
+  _ = quota.sample(24h, 1)
+  expect quota.trip_time(0) == 24h + 6s
+}
+
+test "trips come in order of time, and ties in the order of the tables" {
+  var monitor = Monitor.new([3s, 1s, 3s, 2s].map(permitted => table_of([(1, permitted)])))
+  _ = monitor.sample(0s, 1)
+  expect monitor.sample(9s, 1).map(trip => trip.table) == [1, 3, 0, 2]
+}
+
+test "a sample that goes back in time changes nothing" {
+  var monitor = motor()
+  _ = monitor.sample(10s, 150)
+  expect monitor.sample(9s, 600) fails OutOfOrder { at: 9s, previous: 10s }
+  expect monitor.sample(1h, 150) == stop_at(190s)
+}
+
+test "times at the ends of a Duration's range are exact" {
+  var monitor = Monitor.new([table_of([(1, longest), (2, 0s)]), table_of([(2, 1us)])])
+  _ = monitor.sample(-longest, 1)
+  expect monitor.sample(longest, 2) == stop_at(0s) and monitor.trip_time(1) is none
+
+  var instant = motor()
+  expect instant.sample(-longest, 600) == stop_at(-longest)
+}
