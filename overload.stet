@@ -48,9 +48,13 @@ pub type Monitor<Outcome: Owned + Copy> {
   now: Duration,
 }
   claim @meters.size == @tables.size
+  claim every meter in @meters { meter.since <= @now }
 
 // Every table starts fresh, and uses nothing before the first sample.
 pub fn Monitor.new(tables: [Table<Outcome>]) -> Monitor<Outcome> {
+  claim identical(result.tables, tables) and result.now == beginning
+  claim every meter in result.meters { identical(meter, Meter.fresh()) }
+
   Monitor { tables: copy tables, meters: List.filled(tables.size, Meter.fresh()), now: beginning }
 }
 
@@ -62,11 +66,45 @@ pub fn Monitor.new(tables: [Table<Outcome>]) -> Monitor<Outcome> {
 pub fn Monitor.sample(edit self, at: Duration, level: Int) -> List<Trip<Outcome>> fails OutOfOrder {
   claim fails == (at < old @now)
   claim if fails { identical(self, old self) }
+  claim identical(@tables, old @tables)
+  claim if succeeds {
+    @now == at and every index, table in @tables {
+      (old @meters[index]).observed(table.curve, at, level) returns _
+        and identical(@meters[index], (old @meters[index]).observed(table.curve, at, level))
+    }
+  }
+
+  // Exactly the new trips are returned, once each and earliest first.
+  claim if succeeds {
+    every trip in result { is_new_trip(trip, old self, self) }
+  }
+
+  claim if succeeds {
+    every index in 0..@tables.size {
+      result.count(trip => trip.table == index)
+        == if newly_tripped(index, old self, self) { 1 } else { 0 }
+    }
+  }
+
+  claim if succeeds {
+    every i in 1..result.size { result[i - 1].at <= result[i].at }
+  }
 
   if at < @now { fail OutOfOrder { at, previous: @now } }
 
   var trips = List<Trip<Outcome>>()
   for index, table in @tables {
+    invariant every other in 0..@tables.size {
+      trips.count(trip => trip.table == other)
+        == if other < index
+            and not (old @meters[other]).has_tripped(@now)
+            and @meters[other].has_tripped(at) {
+              1
+            } else {
+              0
+            }
+    }
+
     edit meter = @meters[index]
     had_tripped = meter.has_tripped(@now)
     meter = meter.observed(table.curve, at, level)
@@ -78,6 +116,27 @@ pub fn Monitor.sample(edit self, at: Duration, level: Int) -> List<Trip<Outcome>
   @now = at
   trips.sort_by(trip => trip.at)
   trips
+}
+
+spec fn newly_tripped<Outcome: Owned + Copy>(
+  table: Int,
+  before: Monitor<Outcome>,
+  after: Monitor<Outcome>,
+) -> Bool {
+  0 <= table < before.meters.size
+    and table < after.meters.size
+    and not before.meters[table].has_tripped(before.now)
+    and after.meters[table].has_tripped(after.now)
+}
+
+spec fn is_new_trip<Outcome: Owned + Copy>(
+  trip: Trip<Outcome>,
+  before: Monitor<Outcome>,
+  after: Monitor<Outcome>,
+) -> Bool {
+  newly_tripped(trip.table, before, after)
+    and after.meters[trip.table].trip_time == trip.at
+    and identical(trip.outcome, after.tables[trip.table].outcome)
 }
 
 // Returns the fraction of a table's tolerance that was used as of the latest sample, from 0 to 1.

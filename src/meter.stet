@@ -19,6 +19,12 @@ pub type Meter {
   pub readonly trip_time: Duration?,
 }
   claim if @permitted is some(permitted) { permitted >= 0s }
+  claim if @permitted is some(permitted) { is_by(@trip_time, @since.micros() + permitted.micros()) }
+
+// Whether a trip comes by a deadline in microseconds, unless that's later than any Duration.
+pub spec fn is_by(trip_time: Duration?, deadline: Int) -> Bool {
+  deadline > 1 << 60 or trip_time is some(time) and time.micros() <= deadline
+}
 
 pub fn Meter.fresh() -> Meter {
   Meter { permitted: none, since: beginning, usage: Usage.fresh(), trip_time: none }
