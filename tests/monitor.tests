@@ -79,3 +79,19 @@ test "times at the ends of a Duration's range are exact" {
   var instant = motor()
   expect instant.sample(-longest, 600) == stop_at(-longest)
 }
+
+// The model's fractions all fit in an Int, and these need about 700 bits.
+test "usage stays exact across many unrelated durations" {
+  shares = List.filled_by(20, i => 1_000_000_000_039 - 2 * i)
+  rows = List.filled_by(20, i => (i + 1, (20 * shares[i] + 1) * 1us))
+  var monitor = Monitor.new([table_of(rows)]), now = 0s
+
+  // Each stay falls just short of a twentieth, and together they're short by just over 1us.
+  for i, share in shares {
+    expect monitor.sample(now, i + 1) == []
+    now += share * 1us
+  }
+
+  _ = monitor.sample(now, 1)
+  expect monitor.trip_time(0) == now + 2us
+}

@@ -1,0 +1,78 @@
+// Compares the package with a plain model that's written from the spec. The model takes time one
+// microsecond at a time, and counts tolerance in parts that all of its durations divide.
+import overload { Monitor, Recovery, Table }
+import ./helpers { table_of }
+
+const whole = 6000
+
+type Level = Int where 0 <= it <= 4
+type Micros = Int where 0 <= it <= 6
+type Percent = Int where 0 <= it <= 120
+type Period = Int where 1 <= it <= 6
+
+data Plan { lowest: (Level, Micros), more: List<(Level, Micros)>, percent: Percent, per: Period }
+
+// Pairs the rising levels with the falling durations, so that every plan is a valid table.
+fn Plan.rows(self) -> List<(Int, Int)> {
+  rows = [@lowest] + @more
+  levels = Set.of(rows.map(row => Int(row.0))).keys().sorted()
+  durations = rows.first_items(levels.size).map(row => Int(row.1)).sorted().reversed()
+  List.filled_by(levels.size, i => (levels[i], durations[i]))
+}
+
+fn Plan.build(self) -> Table<Text> {
+  rows = @rows().map(((level, micros)) => (level, micros * 1us))
+  table_of(rows.reversed(), Recovery { percent: @percent, per: @per * 1us })
+}
+
+data Model { plan: Plan, level: Int = -1, used: Int = 0, tripped_at: Int? = none }
+
+fn Model.permitted(self) -> Int? { @plan.rows().last_where(row => row.0 <= @level)?.1 }
+
+fn Model.set_level(edit self, now: Int, level: Int) {
+  @level = level
+  if @permitted() == 0 { @used = whole }
+  if @tripped_at is none and @used == whole and @permitted() is not none { @tripped_at = now }
+}
+
+// Takes the microsecond that ends at `now`.
+fn Model.tick(edit self, now: Int) {
+  if @permitted() is some(micros) {
+    if micros > 0 { @used = min(@used + whole / micros, whole) }
+    if @tripped_at is none and @used == whole { @tripped_at = now }
+  } else {
+    @used = max(@used - whole * @plan.percent / 100 / @plan.per, 0)
+  }
+}
+
+fn Model.trip_time(self, now: Int) -> Duration? {
+  var future = self
+  for later in 1..=6 { future.tick(now + later) }
+  future.tripped_at.map(micros => micros * 1us)
+}
+
+test "a monitor agrees with the model" (plans: [Plan; 3], samples: List<(Micros, Level)>) {
+  var monitor = Monitor.new(plans.map(plan => plan.build()))
+  var models = plans.map(plan => Model { plan }), now = -5
+
+  for (wait, level) in samples {
+    was_armed = models.map(model => model.tripped_at is none)
+    for edit model in models {
+      for tick in 1..=wait { model.tick(now + tick) }
+      model.set_level(now + wait, level)
+    }
+
+    now += wait
+    var expected = List<(Duration, Int)>()
+    for index, model in models {
+      if was_armed[index] and model.tripped_at is some(at) { expected.push((at * 1us, index)) }
+    }
+
+    trips = monitor.sample(now * 1us, level)
+    expect trips.map(trip => (trip.at, Int(trip.table))) == expected.sorted()
+    for index, model in models {
+      expect monitor.used(index) == F64(model.used) / F64(whole)
+      expect monitor.trip_time(index) == model.trip_time(now)
+    }
+  }
+}
