@@ -153,3 +153,40 @@ pub fn Monitor.trip_time(self, table: Size) -> Duration? {
 
   @meters[table].trip_time
 }
+
+// Returns the trip that will come next if the level holds. A monitor has no clock, so set a timer
+// for that time, and repeat the sample when it goes off.
+pub fn Monitor.next_trip(self) -> Trip<Outcome>? {
+  claim (result is none)
+    == every meter in @meters { meter.trip_time is none or meter.has_tripped(@now) }
+  claim if result is some(trip) {
+    trip.table < @tables.size
+      and trip.at > @now
+      and @meters[trip.table].trip_time == trip.at
+      and every meter in @meters {
+        if meter.trip_time is some(time) and time > @now { trip.at <= time }
+      }
+  }
+
+  var next: Trip<Outcome>? = none
+  for index, meter in @meters {
+    time = meter.trip_time else continue
+    if time <= @now or next is some(earlier) and earlier.at <= time { continue }
+    next = Trip { at: time, table: index, outcome: @tables[index].outcome }
+  }
+
+  next
+}
+
+pub data Sample { at: Duration, level: Int }
+
+// Runs a recording through a new monitor, and returns the trips up to its last sample. Each table
+// trips at most once.
+pub fn replay<Outcome: Owned + Copy>(
+  tables: [Table<Outcome>],
+  samples: [Sample],
+) -> List<Trip<Outcome>> fails OutOfOrder {
+  var monitor = Monitor.new(tables), trips = List<Trip<Outcome>>()
+  for sample in samples { trips.append(monitor.sample(sample.at, sample.level)) }
+  trips
+}

@@ -1,4 +1,4 @@
-import overload { Monitor, OutOfOrder, Recovery, Trip }
+import overload { Monitor, OutOfOrder, Recovery, Sample, Trip, replay }
 import ./helpers { table_of }
 
 const longest = Duration.from_seconds(Int.max_value())
@@ -94,4 +94,47 @@ test "usage stays exact across many unrelated durations" {
 
   _ = monitor.sample(now, 1)
   expect monitor.trip_time(0) == now + 2us
+}
+
+test "the next trip is the earliest that's still to come" {
+  var monitor = Monitor.new([3s, 1s, 3s].map(permitted => table_of([(1, permitted)])))
+  expect monitor.next_trip() is none
+  _ = monitor.sample(0s, 1)
+  expect monitor.next_trip() == Trip<Text> { at: 1s, table: 1, outcome: "stop" }
+  _ = monitor.sample(1s, 1)
+  expect monitor.next_trip() == Trip<Text> { at: 3s, table: 0, outcome: "stop" }
+  _ = monitor.sample(2s, 0)
+  expect monitor.next_trip() is none
+}
+
+test "a replay ends at its last sample" {
+  tables = motor().tables
+  start = Sample { at: 0s, level: 150 }
+  expect replay(tables, []) == [] and replay(tables, [start]) == []
+  expect replay(tables, [start, Sample { at: 1h, level: 0 }]) == stop_at(3m)
+  expect replay(tables, [start, Sample { at: -1s, level: 0 }]) fails OutOfOrder { .. }
+}
+
+type Level = Int where 0 <= it <= 3
+data Stay { level: Level, length: u16, repeats: List<u16> }
+
+test "repeated samples don't alter a replay" (stays: List<Stay>) {
+  tables = [
+    table_of([(1, 70_001us), (2, 997us), (3, 13us)], Recovery { percent: 7, per: 101us }),
+    table_of([(2, 3001us), (3, 0s)]),
+  ]
+
+  var plain = List<Sample>(), repeated = List<Sample>(), now = 0s
+  for stay in stays {
+    plain.push(Sample { at: now, level: stay.level })
+    repeated.push(Sample { at: now, level: stay.level })
+    for offset in stay.repeats.filter(offset => offset <= stay.length).sorted() {
+      repeated.push(Sample { at: now + Int(offset) * 1us, level: stay.level })
+    }
+
+    now += Int(stay.length) * 1us
+  }
+
+  end = Sample { at: now, level: 0 }
+  expect replay(tables, repeated + [end]) == replay(tables, plain + [end])
 }
