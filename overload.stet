@@ -147,6 +147,13 @@ pub fn Monitor.used(self, table: Size) -> F64 {
   @meters[table].usage_at(@tables[table].curve, @now).fraction()
 }
 
+// A table that has tripped stays so until it's rearmed.
+pub fn Monitor.has_tripped(self, table: Size) -> Bool {
+  require table < @tables.size
+
+  @meters[table].has_tripped(@now)
+}
+
 // Returns when a table tripped, or else when it will if the level holds, or none if it won't.
 pub fn Monitor.trip_time(self, table: Size) -> Duration? {
   require table < @tables.size
@@ -176,6 +183,28 @@ pub fn Monitor.next_trip(self) -> Trip<Outcome>? {
   }
 
   next
+}
+
+// A table can't be rearmed while it's overloaded and has no tolerance left.
+pub data StillOverloaded { table: Size }
+
+StillOverloaded is Shown {
+  fn text(self) -> Text {
+    "table {@table} is still overloaded, and would trip again at once"
+  }
+}
+
+// Lets a table that has tripped trip again, as of the latest sample. It keeps the tolerance that it
+// has used, as a motor that's restarted is still hot. Does nothing if the table hasn't tripped.
+pub fn Monitor.rearm(edit self, table: Size) fails StillOverloaded {
+  require table < @tables.size
+  claim if succeeds { not @has_tripped(table) }
+  claim if fails or not (old self).has_tripped(table) { identical(self, old self) }
+
+  if not @has_tripped(table) { return }
+  meter = @meters[table].rearmed(@tables[table].curve, @now)
+  if meter.has_tripped(@now) { fail StillOverloaded { table } }
+  @meters[table] = meter
 }
 
 pub data Sample { at: Duration, level: Int }

@@ -52,6 +52,12 @@ pub fn Meter.observed(take self, curve: Curve, now: Duration, level: Int) -> Met
   Meter { permitted, since: now, usage, trip_time }
 }
 
+// Returns the meter with its trip forgotten and its usage kept.
+pub fn Meter.rearmed(self, curve: Curve, now: Duration) -> Meter {
+  usage = @usage_at(curve, now)
+  Meter { permitted: @permitted, since: now, usage, trip_time: forecast(usage, @permitted, now) }
+}
+
 // Returns none if the level is safe, or if the trip is later than any Duration, where no sample can
 // reach it.
 fn forecast(usage: Usage, permitted: Duration?, now: Duration) -> Duration? {

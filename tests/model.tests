@@ -1,6 +1,6 @@
 // Compares the package with a plain model that's written from the spec. The model takes time one
 // microsecond at a time, and counts tolerance in parts that all of its durations divide.
-import overload { Monitor, Recovery, Table }
+import overload { Monitor, Recovery, StillOverloaded, Table }
 import ./helpers { table_of }
 
 const whole = 6000
@@ -51,11 +51,16 @@ fn Model.trip_time(self, now: Int) -> Duration? {
   future.tripped_at.map(micros => micros * 1us)
 }
 
-test "a monitor agrees with the model" (plans: [Plan; 3], samples: List<(Micros, Level)>) {
+type Position = Int where 0 <= it <= 2
+
+// A wait and then a sample, after which a table may be rearmed.
+type Move = (Micros, Level, Position?)
+
+test "a monitor agrees with the model" (plans: [Plan; 3], moves: List<Move>) {
   var monitor = Monitor.new(plans.map(plan => plan.build()))
   var models = plans.map(plan => Model { plan }), now = -5
 
-  for (wait, level) in samples {
+  for (wait, level, to_rearm) in moves {
     was_armed = models.map(model => model.tripped_at is none)
     for edit model in models {
       for tick in 1..=wait { model.tick(now + tick) }
@@ -70,8 +75,19 @@ test "a monitor agrees with the model" (plans: [Plan; 3], samples: List<(Micros,
 
     trips = monitor.sample(now * 1us, level)
     expect trips.map(trip => (trip.at, Int(trip.table))) == expected.sorted()
+
+    if to_rearm is some(index) {
+      if models[index].used == whole and models[index].permitted() is not none {
+        expect monitor.rearm(index) fails StillOverloaded { .. }
+      } else {
+        monitor.rearm(index)
+        models[index].tripped_at = none
+      }
+    }
+
     for index, model in models {
       expect monitor.used(index) == F64(model.used) / F64(whole)
+      expect monitor.has_tripped(index) == (model.tripped_at is not none)
       expect monitor.trip_time(index) == model.trip_time(now)
     }
   }

@@ -1,4 +1,4 @@
-import overload { Monitor, OutOfOrder, Recovery, Sample, Trip, replay }
+import overload { Monitor, OutOfOrder, Recovery, Sample, StillOverloaded, Trip, replay }
 import ./helpers { table_of }
 
 const longest = Duration.from_seconds(Int.max_value())
@@ -113,6 +113,21 @@ test "a replay ends at its last sample" {
   expect replay(tables, []) == [] and replay(tables, [start]) == []
   expect replay(tables, [start, Sample { at: 1h, level: 0 }]) == stop_at(3m)
   expect replay(tables, [start, Sample { at: -1s, level: 0 }]) fails OutOfOrder { .. }
+}
+
+test "a rearmed table keeps what it has used, and can trip again" {
+  var monitor = motor()
+  _ = monitor.sample(0s, 150)
+  _ = monitor.sample(3m, 150)
+  expect monitor.rearm(0) fails StillOverloaded { table: 0 }
+  _ = monitor.sample(4m, 0)
+  _ = monitor.sample(9m, 0)
+  expect monitor.has_tripped(0)
+
+  monitor.rearm(0)
+  expect not monitor.has_tripped(0) and monitor.used(0) == 0.5
+  _ = monitor.sample(9m, 150)
+  expect monitor.sample(1h, 0) == stop_at(630s)
 }
 
 type Level = Int where 0 <= it <= 3
