@@ -1,4 +1,5 @@
-// Applies tables that tolerate small excesses for a long time and large ones briefly.
+// Applies tables that tolerate small excesses for a long time and large ones briefly, and checks
+// that layered tables act in the intended order.
 //
 // A level is a whole number in a unit of your choice, such as milliamps or percent of a rating.
 
@@ -8,10 +9,12 @@ must only panic explicitly
 
 import ./src/curve { Curve }
 import ./src/meter { Meter, beginning }
+import ./src/order { conflicts_between, is_out_of_order }
 
 pub type Step = curve.Step
 pub type Recovery = curve.Recovery
 pub type InvalidTable = curve.InvalidTable
+pub type Conflict = order.Conflict
 
 // How long each level is permitted, how fast tolerance comes back, and what to do once it has all
 // been used. The outcome is any value of yours, and the package only hands it back.
@@ -218,4 +221,63 @@ pub fn replay<Outcome: Owned + Copy>(
   var monitor = Monitor.new(tables), trips = List<Trip<Outcome>>()
   for sample in samples { trips.append(monitor.sample(sample.at, sample.level)) }
   trips
+}
+
+// Checks layers that are listed in the order they should act, so that each backs up all those
+// before it. Returns every range of steady levels at which a backup would act before a primary, or
+// less than `margin` after it. So a tie is only a conflict if there's a margin, such as 1us.
+//
+// The conflicts are in order of primary, then backup, then level.
+pub fn conflicts<Outcome: Owned + Copy>(
+  layers: [Table<Outcome>],
+  margin: Duration = 0s,
+) -> List<Conflict> {
+  require margin >= 0s
+  claim every conflict in result { conflict.primary < conflict.backup < layers.size }
+  claim every backup in 0..layers.size {
+    every primary in 0..backup { is_pair_checked(result, layers, primary, backup, margin) }
+  }
+
+  var found = List<Conflict>()
+  for primary in 0..layers.size {
+    invariant every conflict in found { conflict.primary < primary }
+    invariant every a in 0..primary {
+      every b in a + 1..layers.size { is_pair_checked(found, layers, a, b, margin) }
+    }
+
+    for backup in primary + 1..layers.size {
+      invariant every conflict in found {
+        conflict.primary < primary or conflict.primary == primary and conflict.backup < backup
+      }
+
+      invariant every a in 0..primary {
+        every b in a + 1..layers.size { is_pair_checked(found, layers, a, b, margin) }
+      }
+
+      invariant every b in primary + 1..backup {
+        is_pair_checked(found, layers, primary, b, margin)
+      }
+
+      found.append(
+        conflicts_between(layers[primary].curve, layers[backup].curve, (primary, backup), margin)
+      )
+    }
+  }
+
+  found
+}
+
+// The conflicts that name this pair cover exactly the levels at which it's out of order.
+spec fn is_pair_checked<Outcome: Owned + Copy>(
+  found: [Conflict],
+  layers: [Table<Outcome>],
+  primary: Int,
+  backup: Int,
+  margin: Duration,
+) -> Bool {
+  0 <= primary < backup < layers.size and every level in Int.min_value()..=Int.max_value() {
+    (any conflict in found {
+      conflict.primary == primary and conflict.backup == backup and conflict.covers(level)
+    }) == is_out_of_order(layers[primary].permitted(level), layers[backup].permitted(level), margin)
+  }
 }

@@ -84,3 +84,13 @@ pub fn Curve.permitted(self, level: Int) -> Duration? {
   reached = @steps.partition_point(step => step.level <= level)
   if reached == 0 { none } else { @steps[reached - 1].permitted }
 }
+
+// Returns the level of the lowest step above `level`, if there is one.
+pub fn Curve.next_level(self, level: Int) -> Int? {
+  claim if result is some(next) { next > level }
+  claim every step in @steps {
+    step.level <= level or result is some(next) and next <= step.level
+  }
+
+  @steps.get(@steps.partition_point(step => step.level <= level))?.level
+}

@@ -1,6 +1,6 @@
 // Compares the package with a plain model that's written from the spec. The model takes time one
 // microsecond at a time, and counts tolerance in parts that all of its durations divide.
-import overload { Monitor, Recovery, StillOverloaded, Table }
+import overload { Monitor, Recovery, Sample, StillOverloaded, Table, conflicts, replay }
 import ./helpers { table_of }
 
 const whole = 6000
@@ -90,5 +90,30 @@ test "a monitor agrees with the model" (plans: [Plan; 3], moves: List<Move>) {
       expect monitor.has_tripped(index) == (model.tripped_at is not none)
       expect monitor.trip_time(index) == model.trip_time(now)
     }
+  }
+}
+
+test "the conflicts are the steady levels at which a replay is out of order" (
+  plans: [Plan; 3],
+  margin: Micros,
+) {
+  layers = plans.map(plan => plan.build())
+  found = conflicts(layers, margin * 1us)
+  expect found.map(conflict => (conflict.primary, conflict.backup, conflict.lowest)).is_sorted()
+
+  for level in -1..=5 {
+    trips = replay(layers, [Sample { at: 0s, level }, Sample { at: 1s, level }])
+    times = List.filled_by(3, table => trips.first_where(trip => trip.table == table)?.at)
+
+    var expected = List<(Int, Int, Duration?, Duration)>()
+    for (primary, backup) in [(0, 1), (0, 2), (1, 2)] {
+      late = times[backup] else continue
+      if times[primary] is some(early) and late - early >= margin * 1us { continue }
+      expected.push((primary, backup, times[primary], late))
+    }
+
+    here = found.filter(conflict => conflict.covers(level))
+    expect here.map(c => (Int(c.primary), Int(c.backup), c.primary_after, c.backup_after))
+      == expected
   }
 }
