@@ -16,3 +16,14 @@
    and never sooner or later.
 5. Every trip is reported once, and the earliest comes first.
 6. The check of layers finds every steady level at which a backup would act first, and no others.
+
+## Other rules
+- Steps may be listed in any order. A table is refused if it has no steps, a level twice, a negative
+  duration, a negative recovery percent, or a recovery period of 0s or less.
+- A recovery of 0 percent means that tolerance never comes back.
+- A level that falls at the very instant when the tolerance runs out still trips.
+- Several samples may share a time. The last one's level holds, but any of them trips a step of 0s.
+- A table that has tripped goes on using and recovering tolerance, and never uses more than all.
+- A backup that trips at a level where its primary never does is a conflict.
+- Conflicts are split at each step of either table, and neighbors aren't merged.
+- A trip that would come after the largest Duration, about 36,000 years, is forecast as none.
