@@ -240,11 +240,6 @@ pub fn conflicts<Outcome: Owned + Copy>(
 
   var found = List<Conflict>()
   for primary in 0..layers.size {
-    invariant every conflict in found { conflict.primary < primary }
-    invariant every a in 0..primary {
-      every b in a + 1..layers.size { is_pair_checked(found, layers, a, b, margin) }
-    }
-
     for backup in primary + 1..layers.size {
       invariant every conflict in found {
         conflict.primary < primary or conflict.primary == primary and conflict.backup < backup

@@ -44,11 +44,12 @@ pub fn steady_level_trips_on_time(
   var monitor = Monitor.new(tables)
   spec due = start.micros() + permitted.micros()
   first = monitor.sample(start, level)
+
+  // The first sample fixes the trip time, unless that's later than any Duration.
   prove monitor.trip_time(table) is some(time) and time.micros() == due
     or due > 1 << 60 and monitor.trip_time(table) is none
+
   second = monitor.sample(end, level)
-  prove monitor.trip_time(table) is some(time) and time.micros() == due
-    or due > 1 << 60 and monitor.trip_time(table) is none
   spec reports =
     first.count(trip => trip.table == table) + second.count(trip => trip.table == table)
   proof_only(

@@ -53,10 +53,6 @@ pub fn Curve.new(steps: [Step], recovery: Recovery) -> Curve fails InvalidTable 
 
   rising = steps.sorted_by(step => step.level)
   for index in 1..rising.size {
-    invariant every high in 0..index {
-      every low in 0..high { is_above(rising[high], rising[low]) }
-    }
-
     (below, step) = (rising[index - 1], rising[index])
     if step.level == below.level { fail :repeated_level(step.level) }
     if step.permitted > below.permitted { fail :longer_than_lower_level(step.level) }

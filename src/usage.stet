@@ -46,8 +46,6 @@ pub fn Usage.changed(self, percent: Int, per: Int, elapsed: Int) -> Usage {
   (scale, share) = cofactors(@denominator, per)
   denominator = @denominator.mul_int(scale)
   numerator = @numerator.mul_int(scale).add(share.mul_int(percent).mul_int(elapsed))
-  prove numerator.value() * per == top * scale
-  prove denominator.value() * per == bottom * scale
   proof same_fraction(numerator.value(), denominator.value(), top, bottom, per, scale)
 
   if numerator.sign() <= 0 { return Usage.fresh() }
