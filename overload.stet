@@ -77,7 +77,7 @@ pub fn Monitor.sample(edit self, at: Duration, level: Int) -> List<Trip<Outcome>
     }
   }
 
-  // Exactly the new trips are returned, once each and earliest first.
+  // Exactly the new trips are returned, once each, earliest first and then by table.
   claim if succeeds {
     every trip in result { is_new_trip(trip, old self, self) }
   }
@@ -90,7 +90,9 @@ pub fn Monitor.sample(edit self, at: Duration, level: Int) -> List<Trip<Outcome>
   }
 
   claim if succeeds {
-    every i in 1..result.size { result[i - 1].at <= result[i].at }
+    every j in 0..result.size {
+      every i in 0..j { is_before(result[i], result[j]) }
+    }
   }
 
   if at < @now { fail OutOfOrder { at, previous: @now } }
@@ -108,6 +110,10 @@ pub fn Monitor.sample(edit self, at: Duration, level: Int) -> List<Trip<Outcome>
             }
     }
 
+    invariant every j in 0..trips.size {
+      trips[j].table < index and every i in 0..j { trips[i].table < trips[j].table }
+    }
+
     edit meter = @meters[index]
     had_tripped = meter.has_tripped(@now)
     meter = meter.observed(table.curve, at, level)
@@ -119,6 +125,10 @@ pub fn Monitor.sample(edit self, at: Duration, level: Int) -> List<Trip<Outcome>
   @now = at
   trips.sort_by(trip => trip.at)
   trips
+}
+
+spec fn is_before<Outcome: Owned + Copy>(first: Trip<Outcome>, second: Trip<Outcome>) -> Bool {
+  first.at < second.at or first.at == second.at and first.table < second.table
 }
 
 spec fn newly_tripped<Outcome: Owned + Copy>(
@@ -164,8 +174,8 @@ pub fn Monitor.trip_time(self, table: Size) -> Duration? {
   @meters[table].trip_time
 }
 
-// Returns the trip that will come next if the level holds. A monitor has no clock, so set a timer
-// for that time, and repeat the sample when it goes off.
+// Returns the trip that will come next if the level holds, or the first table's of any that tie. A
+// monitor has no clock, so set a timer for that time, and repeat the sample when it goes off.
 pub fn Monitor.next_trip(self) -> Trip<Outcome>? {
   claim (result is none)
     == every meter in @meters { meter.trip_time is none or meter.has_tripped(@now) }
@@ -173,8 +183,11 @@ pub fn Monitor.next_trip(self) -> Trip<Outcome>? {
     trip.table < @tables.size
       and trip.at > @now
       and @meters[trip.table].trip_time == trip.at
-      and every meter in @meters {
-        if meter.trip_time is some(time) and time > @now { trip.at <= time }
+      and identical(trip.outcome, @tables[trip.table].outcome)
+      and every index, meter in @meters {
+        if meter.trip_time is some(time) and time > @now {
+          trip.at < time or trip.at == time and trip.table <= index
+        }
       }
   }
 

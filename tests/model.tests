@@ -1,6 +1,6 @@
 // Compares the package with a plain model that's written from the spec. The model takes time one
 // microsecond at a time, and counts tolerance in parts that all of its durations divide.
-import overload { Monitor, Recovery, Sample, StillOverloaded, Table, conflicts, replay }
+import overload { Monitor, Recovery, Sample, StillOverloaded, Table, Trip, conflicts, replay }
 import ./helpers { table_of }
 
 const whole = 6000
@@ -20,9 +20,9 @@ fn Plan.rows(self) -> List<(Int, Int)> {
   List.filled_by(levels.size, i => (levels[i], durations[i]))
 }
 
-fn Plan.build(self) -> Table<Text> {
+fn Plan.build(self, outcome: Str = "stop") -> Table<Text> {
   rows = @rows().map(((level, micros)) => (level, micros * 1us))
-  table_of(rows.reversed(), Recovery { percent: @percent, per: @per * 1us })
+  table_of(rows.reversed(), Recovery { percent: @percent, per: @per * 1us }, outcome)
 }
 
 data Model { plan: Plan, level: Int = -1, used: Int = 0, tripped_at: Int? = none }
@@ -51,13 +51,19 @@ fn Model.trip_time(self, now: Int) -> Duration? {
   future.tripped_at.map(micros => micros * 1us)
 }
 
+const outcomes: List<Text> = ["warn", "shed", "stop"]
+
+fn in_order(times: [(Duration, Size)]) -> List<Trip<Text>> {
+  times.sorted().map(((at, table)) => Trip<Text> { at, table, outcome: outcomes[table] })
+}
+
 type Position = Int where 0 <= it <= 2
 
 // A wait and then a sample, after which a table may be rearmed.
 type Move = (Micros, Level, Position?)
 
 test "a monitor agrees with the model" (plans: [Plan; 3], moves: List<Move>) {
-  var monitor = Monitor.new(plans.map(plan => plan.build()))
+  var monitor = Monitor.new(List.filled_by(3, index => plans[index].build(outcomes[index])))
   var models = plans.map(plan => Model { plan }), now = -5
 
   for (wait, level, to_rearm) in moves {
@@ -68,13 +74,12 @@ test "a monitor agrees with the model" (plans: [Plan; 3], moves: List<Move>) {
     }
 
     now += wait
-    var expected = List<(Duration, Int)>()
+    var expected = List<(Duration, Size)>()
     for index, model in models {
       if was_armed[index] and model.tripped_at is some(at) { expected.push((at * 1us, index)) }
     }
 
-    trips = monitor.sample(now * 1us, level)
-    expect trips.map(trip => (trip.at, Int(trip.table))) == expected.sorted()
+    expect monitor.sample(now * 1us, level) == in_order(expected)
 
     if to_rearm is some(index) {
       if models[index].used == whole and models[index].permitted() is not none {
@@ -85,11 +90,15 @@ test "a monitor agrees with the model" (plans: [Plan; 3], moves: List<Move>) {
       }
     }
 
+    var coming = List<(Duration, Size)>()
     for index, model in models {
       expect monitor.used(index) == F64(model.used) / F64(whole)
       expect monitor.has_tripped(index) == (model.tripped_at is not none)
       expect monitor.trip_time(index) == model.trip_time(now)
+      if model.tripped_at is none and model.trip_time(now) is some(at) { coming.push((at, index)) }
     }
+
+    expect monitor.next_trip() == in_order(coming).first()
   }
 }
 

@@ -97,12 +97,13 @@ test "usage stays exact across many unrelated durations" {
 }
 
 test "the next trip is the earliest that's still to come" {
-  var monitor = Monitor.new([3s, 1s, 3s].map(permitted => table_of([(1, permitted)])))
+  rows = [(3s, "shed"), (1s, "warn"), (3s, "stop")]
+  var monitor = Monitor.new(rows.map(((time, outcome)) => table_of([(1, time)], outcome: outcome)))
   expect monitor.next_trip() is none
   _ = monitor.sample(0s, 1)
-  expect monitor.next_trip() == Trip<Text> { at: 1s, table: 1, outcome: "stop" }
+  expect monitor.next_trip() == Trip<Text> { at: 1s, table: 1, outcome: "warn" }
   _ = monitor.sample(1s, 1)
-  expect monitor.next_trip() == Trip<Text> { at: 3s, table: 0, outcome: "stop" }
+  expect monitor.next_trip() == Trip<Text> { at: 3s, table: 0, outcome: "shed" }
   _ = monitor.sample(2s, 0)
   expect monitor.next_trip() is none
 }
