@@ -3,7 +3,10 @@
 // A meter only changes when the level moves to a step with another duration. It then settles the
 // usage so far, and works out when it will trip. So samples in between can't move that time.
 
+part proofs/meter
+
 import ./curve { Curve }
+import ./share { Share, after_in_parts, same_after }
 import ./usage { Usage }
 
 // No sample can be earlier than this.
@@ -20,6 +23,10 @@ pub type Meter {
 }
   claim if @permitted is some(permitted) { permitted >= 0s }
   claim if @permitted is some(permitted) { is_by(@trip_time, @since.micros() + permitted.micros()) }
+  // Unless it had tripped already, it trips at the first microsecond that leaves no tolerance.
+  claim @has_tripped(@since) or every time: Duration {
+    @has_tripped(time) == is_exhausted(@usage, @permitted, @since, time)
+  }
 
 // Whether a trip comes by a deadline in microseconds, unless that's later than any Duration.
 pub spec fn is_by(trip_time: Duration?, deadline: Int) -> Bool {
@@ -32,7 +39,38 @@ pub fn Meter.fresh() -> Meter {
 
 pub fn Meter.has_tripped(self, now: Duration) -> Bool { @trip_time is some(time) and time <= now }
 
+// What `used` comes to, by the spec, if the present level holds from `start` to `end`.
+pub spec fn Meter.carried(
+  self,
+  curve: Curve,
+  used: Share,
+  start: Duration,
+  end: Duration,
+) -> Share {
+  used.after(end.micros() - start.micros(), @permitted, curve.recovery)
+}
+
+// What's used at `time`, if the level holds.
+pub spec fn Meter.share_at(self, curve: Curve, time: Duration) -> Share {
+  @carried(curve, @usage.share(), @since, time)
+}
+
+// From `now` on, the meter counts as one would that had used `used` by then.
+pub spec fn Meter.counts_from(self, curve: Curve, now: Duration, used: Share) -> Bool {
+  @since <= now and every time: Duration {
+    if now <= time {
+      @share_at(curve, time).is_same(@carried(curve, used, now, time))
+    }
+  }
+}
+
+pub spec fn Meter.is_exhausted_at(self, time: Duration) -> Bool {
+  is_exhausted(@usage, @permitted, @since, time)
+}
+
 pub fn Meter.usage_at(self, curve: Curve, now: Duration) -> Usage {
+  claim result.share().is_same(@share_at(curve, now))
+
   // A difference of Durations would be clamped, and one of Ints is exact.
   elapsed = now.micros() - @since.micros()
   match @permitted {
@@ -44,24 +82,58 @@ pub fn Meter.usage_at(self, curve: Curve, now: Duration) -> Usage {
 
 // Returns the meter once it has been told that the level is `level` from `now` on.
 pub fn Meter.observed(take self, curve: Curve, now: Duration, level: Int) -> Meter {
+  claim result.permitted == curve.permitted(level)
+  claim if @since <= now { result.counts_from(curve, now, @share_at(curve, now)) }
+
+  // What has happened by now stands, and the new level decides the rest.
+  claim if @since <= now {
+    every time: Duration {
+      result.has_tripped(time)
+        == (@has_tripped(min(time, now)) or now <= time and result.is_exhausted_at(time))
+    }
+  }
+
   permitted = curve.permitted(level)
-  if permitted == @permitted { return self }
+  if permitted == @permitted {
+    proof if @since <= now { counts_on(self, curve, now) }
+    return self
+  }
 
   usage = @usage_at(curve, now)
   trip_time = if @has_tripped(now) { @trip_time } else { forecast(usage, permitted, now) }
-  Meter { permitted, since: now, usage, trip_time }
+  meter = Meter { permitted, since: now, usage, trip_time }
+  proof counts_anew(meter, curve, @share_at(curve, now))
+  meter
 }
 
 // Returns the meter with its trip forgotten and its usage kept.
 pub fn Meter.rearmed(self, curve: Curve, now: Duration) -> Meter {
+  claim result.permitted == @permitted and result.counts_from(curve, now, @share_at(curve, now))
+  claim every time: Duration {
+    result.has_tripped(time) == (now <= time and result.is_exhausted_at(time))
+  }
+
   usage = @usage_at(curve, now)
-  Meter { permitted: @permitted, since: now, usage, trip_time: forecast(usage, @permitted, now) }
+  trip_time = forecast(usage, @permitted, now)
+  meter = Meter { permitted: @permitted, since: now, usage, trip_time }
+  proof counts_anew(meter, curve, @share_at(curve, now))
+  meter
 }
 
 // Returns none if the level is safe, or if the trip is later than any Duration, where no sample can
 // reach it.
 fn forecast(usage: Usage, permitted: Duration?, now: Duration) -> Duration? {
   require if permitted is some(duration) { duration >= 0s }
+  claim every time: Duration {
+    (result is some(trip) and trip <= time) == is_exhausted(usage, permitted, now, time)
+  }
 
   Duration.checked_from_micros(now.micros() + usage.time_left((try permitted).micros()))
+}
+
+// Whether a level that has held from `since` is an overload that has left no tolerance by `time`.
+spec fn is_exhausted(usage: Usage, permitted: Duration?, since: Duration, time: Duration) -> Bool {
+  since <= time
+    and permitted is some(limit)
+    and usage.share().after_overload(time.micros() - since.micros(), limit).is_whole()
 }

@@ -4,6 +4,7 @@
 // whole, and no error builds up however long a monitor runs.
 
 import big { Integer }
+import ./share { Share }
 
 pub type Usage { pub readonly numerator: Integer, pub readonly denominator: Integer }
   claim @denominator.value() > 0
@@ -11,6 +12,10 @@ pub type Usage { pub readonly numerator: Integer, pub readonly denominator: Inte
 
 pub spec fn Usage.is_fresh(self) -> Bool { @numerator.value() == 0 }
 pub spec fn Usage.is_spent(self) -> Bool { @numerator.value() == 100 * @denominator.value() }
+
+pub spec fn Usage.share(self) -> Share {
+  Share { top: @numerator.value(), bottom: 100 * @denominator.value() }
+}
 
 pub fn Usage.fresh() -> Usage {
   claim result.is_fresh()
@@ -40,6 +45,8 @@ pub fn Usage.changed(self, percent: Int, per: Int, elapsed: Int) -> Usage {
   } else {
     result.numerator.value() * bottom == top * result.denominator.value()
   }
+
+  claim result.share().is_same(@share().plus(percent * elapsed, 100 * per))
 
   // The new denominator is the least common multiple, so that it's bounded by the durations in the
   // table, and doesn't grow with the number of samples.
