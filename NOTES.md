@@ -23,6 +23,7 @@
 - A recovery of 0 percent means that tolerance never comes back.
 - A level that falls at the very instant when the tolerance runs out still trips.
 - Several samples may share a time. The last one's level holds, but any of them trips a step of 0s.
+- Trips that tie are in the order of the tables, unless different samples at that time report them.
 - A table that has tripped goes on using and recovering tolerance, and never uses more than all.
 - A backup that trips at a level where its primary never does is a conflict.
 - Conflicts are split at each step of either table, and neighbors aren't merged.

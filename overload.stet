@@ -8,12 +8,14 @@ pub module
 must only panic explicitly
 
 import ./src/curve { Curve }
+import ./src/history { follows, follows_sample, has_run_out }
 import ./src/meter { Meter, beginning }
 import ./src/order { conflicts_between, is_out_of_order }
 
 pub type Step = curve.Step
 pub type Recovery = curve.Recovery
 pub type InvalidTable = curve.InvalidTable
+pub type Sample = history.Sample
 pub type Conflict = order.Conflict
 
 // How long each level is permitted, how fast tolerance comes back, and what to do once it has all
@@ -75,6 +77,15 @@ pub fn Monitor.sample(edit self, at: Duration, level: Int) -> List<Trip<Outcome>
       (old @meters[index]).observed(table.curve, at, level) returns _
         and identical(@meters[index], (old @meters[index]).observed(table.curve, at, level))
     }
+  }
+
+  // A trip that has happened stands, and a new one isn't dated before the previous sample.
+  claim every index, meter in old @meters {
+    if meter.has_tripped(old @now) { @meters[index].trip_time == meter.trip_time }
+  }
+
+  claim if succeeds {
+    every trip in result { old @now <= trip.at <= at }
   }
 
   // Exactly the new trips are returned, once each, earliest first and then by table.
@@ -223,17 +234,88 @@ pub fn Monitor.rearm(edit self, table: Size) fails StillOverloaded {
   @meters[table] = meter
 }
 
-pub data Sample { at: Duration, level: Int }
-
-// Runs a recording through a new monitor, and returns the trips up to its last sample. Each table
-// trips at most once.
+// Runs a recording through a new monitor, and returns the trips up to its last sample, earliest
+// first. Each table trips at most once.
 pub fn replay<Outcome: Owned + Copy>(
   tables: [Table<Outcome>],
   samples: [Sample],
 ) -> List<Trip<Outcome>> fails OutOfOrder {
+  claim succeeds == every i in 1..samples.size { samples[i - 1].at <= samples[i].at }
+
+  // There's one trip for each table that runs out by the last sample, and it says just when.
+  claim if succeeds {
+    every index, table in tables {
+      result.count(trip => trip.table == index)
+        == if samples.last() is some(last) and has_run_out(table.curve, samples, 0, last.at) {
+          1
+        } else {
+          0
+        }
+    }
+  }
+
+  claim if succeeds {
+    every trip in result { is_true_trip(trip, tables, samples) }
+  }
+
+  claim if succeeds {
+    every i in 1..result.size { result[i - 1].at <= result[i].at }
+  }
+
   var monitor = Monitor.new(tables), trips = List<Trip<Outcome>>()
-  for sample in samples { trips.append(monitor.sample(sample.at, sample.level)) }
+  for done, sample in samples {
+    invariant identical(monitor.tables, tables)
+    invariant monitor.now == if done == 0 { beginning } else { samples[done - 1].at }
+    invariant every i in 1..done { samples[i - 1].at <= samples[i].at }
+    invariant every index, table in tables {
+      follows(monitor.meters[index], table.curve, samples[..done], 0)
+    }
+
+    invariant every index in 0..tables.size {
+      trips.count(trip => trip.table == index)
+        == if monitor.meters[index].has_tripped(monitor.now) { 1 } else { 0 }
+    }
+
+    invariant every trip in trips {
+      trip.table < tables.size
+        and trip.at <= monitor.now
+        and monitor.meters[trip.table].trip_time == trip.at
+        and identical(trip.outcome, tables[trip.table].outcome)
+    }
+
+    invariant every i in 1..trips.size { trips[i - 1].at <= trips[i].at }
+
+    spec before = monitor
+    trips.append(monitor.sample(sample.at, sample.level))
+    prove samples[..done + 1] == samples[..done] + [sample]
+    prove every index, table in tables {
+      follows(monitor.meters[index], table.curve, samples[..done + 1], 0)
+    } by {
+      follows_sample(
+        before.meters[index],
+        monitor.meters[index],
+        table.curve,
+        samples[..done],
+        0,
+        sample,
+      )
+    }
+  }
+
   trips
+}
+
+// The trip has its table's outcome, and is at the first microsecond when that table had run out.
+spec fn is_true_trip<Outcome: Owned + Copy>(
+  trip: Trip<Outcome>,
+  tables: [Table<Outcome>],
+  samples: [Sample],
+) -> Bool {
+  trip.table < tables.size
+    and identical(trip.outcome, tables[trip.table].outcome)
+    and every time: Duration {
+      has_run_out(tables[trip.table].curve, samples, 0, time) == (trip.at <= time)
+    }
 }
 
 // Checks layers that are listed in the order they should act, so that each backs up all those

@@ -34,6 +34,16 @@ pub spec fn Share.after(self, elapsed: Int, permitted: Duration?, recovery: Reco
   }
 }
 
+pub proof fn same_is_transitive(a: Share, b: Share, c: Share) {
+  require a.is_same(b), b.is_same(c)
+  claim a.is_same(c)
+}
+
+pub proof fn same_are_whole_together(a: Share, b: Share) {
+  require a.is_same(b)
+  claim a.is_whole() == b.is_whole()
+}
+
 proof fn same_plus(a: Share, b: Share, top: Int, bottom: Int) {
   require a.is_same(b), bottom > 0
   claim a.plus(top, bottom).is_same(b.plus(top, bottom))
