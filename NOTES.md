@@ -25,6 +25,7 @@
 - Several samples may share a time. The last one's level holds, but any of them trips a step of 0s.
 - Trips that tie are in the order of the tables, unless different samples at that time report them.
 - A table that has tripped goes on using and recovering tolerance, and never uses more than all.
+- A table that's rearmed at a safe level with no tolerance left doesn't trip until it's overloaded.
 - A backup that trips at a level where its primary never does is a conflict.
 - Conflicts are split at each step of either table, and neighbors aren't merged.
 - A trip that would come after the largest Duration, about 36,000 years, is forecast as none.

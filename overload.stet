@@ -10,6 +10,7 @@ must only panic explicitly
 import ./src/curve { Curve }
 import ./src/history { follows, follows_sample, has_run_out }
 import ./src/meter { Meter, beginning }
+import ./src/share { Share }
 import ./src/order { conflicts_between, is_out_of_order }
 
 pub type Step = curve.Step
@@ -171,6 +172,13 @@ pub fn Monitor.used(self, table: Size) -> F64 {
   @meters[table].usage_at(@tables[table].curve, @now).fraction()
 }
 
+// The exact fraction that `used` rounds.
+internal spec fn Monitor.share_used(self, table: Size) -> Share {
+  require table < @tables.size
+
+  @meters[table].share_at(@tables[table].curve, @now)
+}
+
 // A table that has tripped stays so until it's rearmed.
 pub fn Monitor.has_tripped(self, table: Size) -> Bool {
   require table < @tables.size
@@ -225,8 +233,23 @@ StillOverloaded is Shown {
 // has used, as a motor that's restarted is still hot. Does nothing if the table hasn't tripped.
 pub fn Monitor.rearm(edit self, table: Size) fails StillOverloaded {
   require table < @tables.size
+  spec before = old @meters[table]
+
+  claim fails
+    == (before.has_tripped(old @now)
+      and before.permitted is not none
+      and (old self).share_used(table).is_whole())
   claim if succeeds { not @has_tripped(table) }
   claim if fails or not (old self).has_tripped(table) { identical(self, old self) }
+  claim if succeeds and (old self).has_tripped(table) {
+    before.rearmed(@tables[table].curve, @now) returns _
+      and identical(@meters[table], before.rearmed(@tables[table].curve, @now))
+  }
+
+  // No tolerance is given back or taken away, and no other table is touched.
+  claim identical(@tables, old @tables) and @now == old @now
+  claim @share_used(table).is_same((old self).share_used(table))
+  claim every other, meter in @meters { other == table or identical(meter, old @meters[other]) }
 
   if not @has_tripped(table) { return }
   meter = @meters[table].rearmed(@tables[table].curve, @now)

@@ -4,7 +4,7 @@ part proofs/history
 
 import ./curve { Curve }
 import ./meter { Meter }
-import ./share { Share, after_in_parts, same_after, same_are_whole_together, same_is_transitive }
+import ./share { Share, same_after, same_are_whole_together, same_is_transitive }
 
 pub data Sample { at: Duration, level: Int }
 

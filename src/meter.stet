@@ -6,7 +6,7 @@
 part proofs/meter
 
 import ./curve { Curve }
-import ./share { Share, after_in_parts, same_after }
+import ./share { Share, after_in_parts, same_after, same_is_transitive }
 import ./usage { Usage }
 
 // No sample can be earlier than this.
@@ -108,7 +108,13 @@ pub fn Meter.observed(take self, curve: Curve, now: Duration, level: Int) -> Met
 
 // Returns the meter with its trip forgotten and its usage kept.
 pub fn Meter.rearmed(self, curve: Curve, now: Duration) -> Meter {
-  claim result.permitted == @permitted and result.counts_from(curve, now, @share_at(curve, now))
+  claim result.permitted == @permitted and result.since == now
+  claim if @since <= now {
+    every time: Duration {
+      if now <= time { result.share_at(curve, time).is_same(@share_at(curve, time)) }
+    }
+  }
+
   claim every time: Duration {
     result.has_tripped(time) == (now <= time and result.is_exhausted_at(time))
   }
@@ -116,7 +122,7 @@ pub fn Meter.rearmed(self, curve: Curve, now: Duration) -> Meter {
   usage = @usage_at(curve, now)
   trip_time = forecast(usage, @permitted, now)
   meter = Meter { permitted: @permitted, since: now, usage, trip_time }
-  proof counts_anew(meter, curve, @share_at(curve, now))
+  proof if @since <= now { counts_alike(self, meter, curve) }
   meter
 }
 

@@ -140,6 +140,25 @@ test "a rearmed table keeps what it has used, and can trip again" {
   expect monitor.sample(1h, 0) == stop_at(630s)
 }
 
+test "rearming one table leaves the others as they were" {
+  var monitor = Monitor.new([1m, 2m, 4m].map(permitted => table_of([(1, permitted)])))
+  _ = monitor.sample(0s, 1)
+  _ = monitor.sample(2m, 0)
+  _ = monitor.sample(7m, 1)
+  monitor.rearm(1)
+  expect [0, 1, 2].map(table => monitor.used(table)) == [0.5, 0.5, 0.0]
+  expect [0, 1, 2].map(table => monitor.trip_time(table)) == [some(1m), some(8m), some(11m)]
+}
+
+test "a table that's rearmed with nothing left trips as soon as it's overloaded again" {
+  var quota = Monitor.new([table_of([(1, 10s)], Recovery { percent: 0, per: 1s })])
+  _ = quota.sample(0s, 1)
+  _ = quota.sample(10s, 0)
+  quota.rearm(0)
+  expect quota.sample(1h, 0) == [] and quota.used(0) == 1.0
+  expect quota.sample(2h, 1) == stop_at(2h)
+}
+
 type Level = Int where 0 <= it <= 3
 data Stay { level: Level, length: u16, repeats: List<u16> }
 

@@ -79,16 +79,6 @@ pub proof fn follows_rearm(
       after.share_at(curve, time).is_same(used_at(curve, samples, time))
     }
   } by {
-    elapsed = time.micros() - before.since.micros()
-    after_in_parts(
-      before.usage.share(),
-      now.micros() - before.since.micros(),
-      time.micros() - now.micros(),
-      before.permitted,
-      curve.recovery,
-    )
-    carried = before.carried(curve, before.share_at(curve, now), now, time)
-    same_is_transitive(after.share_at(curve, time), carried, before.share_at(curve, time))
     same_is_transitive(
       after.share_at(curve, time),
       before.share_at(curve, time),

@@ -28,3 +28,20 @@ proof fn counts_anew(meter: Meter, curve: Curve, used: Share) {
     same_after(meter.usage.share(), used, elapsed, meter.permitted, curve.recovery)
   }
 }
+
+// Settling the usage partway through a stay changes nothing that comes after.
+proof fn counts_alike(before: Meter, after: Meter, curve: Curve) {
+  require before.since <= after.since, before.permitted == after.permitted
+  require after.usage.share().is_same(before.share_at(curve, after.since))
+  claim every time: Duration {
+    if after.since <= time {
+      after.share_at(curve, time).is_same(before.share_at(curve, time))
+    }
+  } by {
+    used = before.share_at(curve, after.since)
+    counts_on(before, curve, after.since)
+    counts_anew(after, curve, used)
+    carried = before.carried(curve, used, after.since, time)
+    same_is_transitive(after.share_at(curve, time), carried, before.share_at(curve, time))
+  }
+}
