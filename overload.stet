@@ -21,7 +21,10 @@ pub type Conflict = order.Conflict
 
 // How long each level is permitted, how fast tolerance comes back, and what to do once it has all
 // been used. The outcome is any value of yours, and the package only hands it back.
-pub type Table<Outcome: Owned + Copy> { curve: Curve, pub readonly outcome: Outcome }
+pub type Table<Outcome: Owned + Copy> {
+  internal readonly curve: Curve,
+  pub readonly outcome: Outcome,
+}
 
 // The steps may come in any order, but a higher level can't be permitted for longer than a lower.
 pub fn Table.new(steps: [Step], recovery: Recovery, take outcome: Outcome) -> Table<Outcome>
@@ -50,8 +53,8 @@ OutOfOrder is Shown {
 // tripped doesn't stop the others. Methods name a table by its position in the list.
 pub type Monitor<Outcome: Owned + Copy> {
   pub readonly tables: List<Table<Outcome>>,
-  meters: List<Meter>,
-  now: Duration,
+  internal readonly meters: List<Meter>,
+  internal readonly now: Duration,
 }
   claim @meters.size == @tables.size
   claim every meter in @meters { meter.since <= @now }
