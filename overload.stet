@@ -7,7 +7,7 @@ pub module
 
 must only panic explicitly
 
-import ./src/curve { Curve }
+import ./src/curve { Curve, is_valid_table }
 import ./src/history { follows, follows_sample, has_run_out }
 import ./src/meter { Meter, beginning }
 import ./src/share { Share }
@@ -29,6 +29,13 @@ pub type Table<Outcome: Owned + Copy> {
 // The steps may come in any order, but a higher level can't be permitted for longer than a lower.
 pub fn Table.new(steps: [Step], recovery: Recovery, take outcome: Outcome) -> Table<Outcome>
     fails InvalidTable {
+  claim succeeds == is_valid_table(steps, recovery)
+  claim if succeeds {
+    is_permutation(result.curve.steps, steps)
+      and result.curve.recovery == recovery
+      and identical(result.outcome, outcome)
+  }
+
   claim if succeeds {
     every step in steps { result.permitted(step.level) == step.permitted }
   }

@@ -39,8 +39,20 @@ spec fn is_above(high: Step, low: Step) -> Bool {
   high.level > low.level and high.permitted <= low.permitted
 }
 
+// Any two steps are at different levels, and the higher isn't permitted for longer.
+pub spec fn is_valid_table(steps: [Step], recovery: Recovery) -> Bool {
+  recovery.percent >= 0
+    and recovery.per > 0s
+    and steps.size > 0
+    and (every step in steps { step.permitted >= 0s })
+    and every j in 0..steps.size {
+      every i in 0..j { is_above(steps[i], steps[j]) or is_above(steps[j], steps[i]) }
+    }
+}
+
 // The steps may come in any order.
 pub fn Curve.new(steps: [Step], recovery: Recovery) -> Curve fails InvalidTable {
+  claim succeeds == is_valid_table(steps, recovery)
   claim if succeeds {
     is_permutation(result.steps, steps) and result.recovery == recovery
   }

@@ -25,7 +25,15 @@ test "a table that makes no sense is refused" {
   expect table_of([(1, 1s)], Recovery { percent: 1, per: each(0s, -1s) }) fails :invalid_recovery
 }
 
-test "a refusal names the step" {
-  message = "{table_of([(1, 1s), (2, 2s)]).outcome}" catch e { "{e}" }
-  expect message == "level 2 is permitted for longer than a lower level"
+fn refusal(rows: [(Int, Duration)], percent: Int = 1) -> Text {
+  table_of(rows, Recovery { percent, per: 1s }).outcome catch e { "{e}" }
+}
+
+test "a refusal says what's wrong, and names the step" {
+  expect refusal([(1, 1s), (2, 2s)]) == "level 2 is permitted for longer than a lower level"
+  expect refusal([(1, 1s), (2, -1s)]) == "level 2 is permitted for a negative time"
+  expect refusal([(3, 1s), (3, 1s)]) == "level 3 is listed more than once"
+  expect refusal([]) == "a table needs at least one step"
+  expect refusal([(1, 1s)], -1)
+    == "recovery needs a percent of 0 or more, per a time of more than 0s"
 }
