@@ -11,7 +11,7 @@ import ./src/curve { Curve, is_valid_table }
 import ./src/history { follows, follows_sample, has_run_out }
 import ./src/meter { Meter, beginning }
 import ./src/share { Share }
-import ./src/order { conflicts_between, is_out_of_order }
+import ./src/order { conflicts_between, is_out_of_order, is_true_conflict }
 
 pub type Step = curve.Step
 pub type Recovery = curve.Recovery
@@ -362,6 +362,10 @@ pub fn conflicts<Outcome: Owned + Copy>(
 ) -> List<Conflict> {
   require margin >= 0s
   claim every conflict in result { conflict.primary < conflict.backup < layers.size }
+  claim every conflict in result {
+    is_true_conflict(conflict, layers[conflict.primary].curve, layers[conflict.backup].curve)
+  }
+
   claim every backup in 0..layers.size {
     every primary in 0..backup { is_pair_checked(result, layers, primary, backup, margin) }
   }

@@ -33,6 +33,16 @@ pub spec fn is_out_of_order(primary: Duration?, backup: Duration?, margin: Durat
     and not (primary is some(early) and late.micros() - early.micros() >= margin.micros())
 }
 
+// The range isn't empty, and both durations hold at every level in it.
+pub spec fn is_true_conflict(conflict: Conflict, primary: Curve, backup: Curve) -> Bool {
+  conflict.covers(conflict.lowest) and every level in Int.min_value()..=Int.max_value() {
+    if conflict.covers(level) {
+      primary.permitted(level) == conflict.primary_after
+        and backup.permitted(level) == conflict.backup_after
+    }
+  }
+}
+
 // Returns the conflicts of one pair, from the lowest level up. Neither curve changes between one
 // step and the next of either, so the first level of each such range decides all of it.
 pub fn conflicts_between(
@@ -42,6 +52,7 @@ pub fn conflicts_between(
   margin: Duration,
 ) -> List<Conflict> {
   claim every conflict in result { (conflict.primary, conflict.backup) == positions }
+  claim every conflict in result { is_true_conflict(conflict, primary, backup) }
   claim every level in Int.min_value()..=Int.max_value() {
     (any conflict in result { conflict.covers(level) })
       == is_out_of_order(primary.permitted(level), backup.permitted(level), margin)
