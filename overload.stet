@@ -80,6 +80,8 @@ pub fn Monitor.new(tables: [Table<Outcome>]) -> Monitor<Outcome> {
 // Returns the trips up to and including `at` that haven't been returned before, each with its exact
 // time. The earliest comes first, and ties are in the order of the tables.
 pub fn Monitor.sample(edit self, at: Duration, level: Int) -> List<Trip<Outcome>> fails OutOfOrder {
+  // The only recursion is in multiplying and dividing big integers.
+  claim never panics except ["deep recursion"]
   claim fails == (at < old @now)
   claim if fails { identical(self, old self) }
   claim identical(@tables, old @tables)
@@ -249,6 +251,7 @@ pub fn Monitor.rearm(edit self, table: Size) fails StillOverloaded {
     == (before.has_tripped(old @now)
       and before.permitted is not none
       and (old self).share_used(table).is_whole())
+  claim never panics except ["deep recursion"]
   claim if succeeds { not @has_tripped(table) }
   claim if fails or not (old self).has_tripped(table) { identical(self, old self) }
   claim if succeeds and (old self).has_tripped(table) {
@@ -273,6 +276,7 @@ pub fn replay<Outcome: Owned + Copy>(
   tables: [Table<Outcome>],
   samples: [Sample],
 ) -> List<Trip<Outcome>> fails OutOfOrder {
+  claim never panics except ["deep recursion"]
   claim succeeds == every i in 1..samples.size { samples[i - 1].at <= samples[i].at }
 
   // There's one trip for each table that runs out by the last sample, and it says just when.
@@ -361,6 +365,7 @@ pub fn conflicts<Outcome: Owned + Copy>(
   margin: Duration = 0s,
 ) -> List<Conflict> {
   require margin >= 0s
+  claim never panics
   claim every conflict in result { conflict.primary < conflict.backup < layers.size }
   claim every conflict in result {
     is_true_conflict(conflict, layers[conflict.primary].curve, layers[conflict.backup].curve)
