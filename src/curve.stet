@@ -39,15 +39,30 @@ spec fn is_above(high: Step, low: Step) -> Bool {
   high.level > low.level and high.permitted <= low.permitted
 }
 
-// Any two steps are at different levels, and the higher isn't permitted for longer.
+// The steps are at different levels, and the higher isn't permitted for longer.
+spec fn are_compatible(a: Step, b: Step) -> Bool { is_above(a, b) or is_above(b, a) }
+
+spec fn are_all_compatible(steps: [Step]) -> Bool {
+  opaque
+
+  every j in 0..steps.size {
+    every i in 0..j { are_compatible(steps[i], steps[j]) }
+  }
+}
+
 pub spec fn is_valid_table(steps: [Step], recovery: Recovery) -> Bool {
   recovery.percent >= 0
     and recovery.per > 0s
     and steps.size > 0
     and (every step in steps { step.permitted >= 0s })
-    and every j in 0..steps.size {
-      every i in 0..j { is_above(steps[i], steps[j]) or is_above(steps[j], steps[i]) }
-    }
+    and are_all_compatible(steps)
+}
+
+proof fn order_is_ignored(a: [Step], b: [Step]) {
+  require is_permutation(a, b)
+  claim are_all_compatible(a) == are_all_compatible(b)
+
+  permutation_all_pairs(a, b, are_compatible)
 }
 
 // The steps may come in any order.
@@ -64,12 +79,14 @@ pub fn Curve.new(steps: [Step], recovery: Recovery) -> Curve fails InvalidTable 
   }
 
   rising = steps.sorted_by(step => step.level)
+  proof order_is_ignored(rising, steps)
   for index in 1..rising.size {
     (below, step) = (rising[index - 1], rising[index])
     if step.level == below.level { fail :repeated_level(step.level) }
     if step.permitted > below.permitted { fail :longer_than_lower_level(step.level) }
   }
 
+  prove are_all_compatible(rising)
   Curve { steps: rising, recovery }
 }
 
