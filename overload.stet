@@ -123,17 +123,6 @@ pub fn Monitor.sample(edit self, at: Duration, level: Int) -> List<Trip<Outcome>
 
   var trips = List<Trip<Outcome>>()
   for index, table in @tables {
-    invariant every other in 0..@tables.size {
-      trips.count(trip => trip.table == other)
-        == if other < index
-            and not (old @meters[other]).has_tripped(@now)
-            and @meters[other].has_tripped(at) {
-              1
-            } else {
-              0
-            }
-    }
-
     invariant every j in 0..trips.size {
       trips[j].table < index and every i in 0..j { trips[i].table < trips[j].table }
     }

@@ -95,8 +95,9 @@ pub fn changing_level_trips_on_time(
   spec curve = tables[table].curve
   var monitor = Monitor.new(tables), samples = List<Sample>(), armed = 0
   for call in calls {
-    invariant identical(monitor.tables, tables) and armed <= samples.size
     invariant monitor.now == (samples.last()?.at else beginning)
+
+    // The law follows from this, and each lemma below keeps it true through one kind of call.
     invariant follows(monitor.meters[table], curve, samples, armed)
 
     spec before = monitor

@@ -58,13 +58,6 @@ pub spec fn is_valid_table(steps: [Step], recovery: Recovery) -> Bool {
     and are_all_compatible(steps)
 }
 
-proof fn order_is_ignored(a: [Step], b: [Step]) {
-  require is_permutation(a, b)
-  claim are_all_compatible(a) == are_all_compatible(b)
-
-  permutation_all_pairs(a, b, are_compatible)
-}
-
 // The steps may come in any order.
 pub fn Curve.new(steps: [Step], recovery: Recovery) -> Curve fails InvalidTable {
   claim succeeds == is_valid_table(steps, recovery)
@@ -79,7 +72,6 @@ pub fn Curve.new(steps: [Step], recovery: Recovery) -> Curve fails InvalidTable 
   }
 
   rising = steps.sorted_by(step => step.level)
-  proof order_is_ignored(rising, steps)
   for index in 1..rising.size {
     (below, step) = (rising[index - 1], rising[index])
     if step.level == below.level { fail :repeated_level(step.level) }

@@ -44,11 +44,6 @@ pub proof fn same_are_whole_together(a: Share, b: Share) {
   claim a.is_whole() == b.is_whole()
 }
 
-proof fn same_plus(a: Share, b: Share, top: Int, bottom: Int) {
-  require a.is_same(b), bottom > 0
-  claim a.plus(top, bottom).is_same(b.plus(top, bottom))
-}
-
 // How a share is written makes no difference to what comes of it.
 pub proof fn same_after(
   a: Share,
@@ -59,12 +54,6 @@ pub proof fn same_after(
 ) {
   require a.is_same(b)
   claim a.after(elapsed, permitted, recovery).is_same(b.after(elapsed, permitted, recovery))
-
-  if permitted is some(limit) {
-    if limit > 0s { same_plus(a, b, elapsed, limit.micros()) }
-  } else {
-    same_plus(a, b, -recovery.percent * elapsed, 100 * max(recovery.per.micros(), 1))
-  }
 }
 
 proof fn plus_twice(start: Share, first: Int, second: Int, bottom: Int) {

@@ -38,7 +38,6 @@ pub proof fn follows_sample(
 
   longer = samples + [next]
   unfold follows(before, curve, samples, armed)
-  prove longer[..longer.size - 1] == samples
   used = before.share_at(curve, next.at)
   prove used.is_same(used_at(curve, samples, next.at))
   prove every time: Duration {
@@ -52,8 +51,6 @@ pub proof fn follows_sample(
   prove every time: Duration {
     after.has_tripped(time) == has_run_out(curve, longer, armed, time)
   } by {
-    prove before.has_tripped(min(time, next.at))
-      == has_run_out(curve, samples, armed, min(time, next.at))
     if next.at <= time {
       same_are_whole_together(after.share_at(curve, time), used_at(curve, longer, time))
     }
@@ -73,7 +70,6 @@ pub proof fn follows_rearm(
   require identical(after, before.rearmed(curve, now))
   claim follows(after, curve, samples, samples.size - 1)
 
-  unfold follows(before, curve, samples, armed)
   prove every time: Duration {
     if now <= time {
       after.share_at(curve, time).is_same(used_at(curve, samples, time))
