@@ -182,3 +182,12 @@ test "repeated samples don't alter a replay" (stays: List<Stay>) {
   end = Sample { at: now, level: 0 }
   expect replay(tables, repeated + [end]) == replay(tables, plain + [end])
 }
+
+test "a refused call says why" {
+  var monitor = motor()
+  _ = monitor.sample(10s, 600)
+  too_early = "{monitor.sample(9s, 0).size}" catch e { "{e}" }
+  expect too_early == "a sample at 9s came after one at 10s"
+  expect monitor.rearm(0) fails refusal
+    and "{refusal}" == "table 0 is still overloaded, and would trip again at once"
+}
