@@ -16,6 +16,7 @@
    and never sooner or later.
 5. Every trip is reported once, and the earliest comes first.
 6. The check of layers finds every steady level at which a backup would act first, and no others.
+7. Rearming a table keeps the tolerance that it has used, and leaves the other tables alone.
 
 ## Other rules
 - Steps may be listed in any order. A table is refused if it has no steps, a level twice, a negative

@@ -49,7 +49,7 @@ demo/main.stet is a longer example, with recovery and forecasts.
 | `monitor.used(table)` | Gives the fraction of tolerance used, from 0 to 1. |
 | `monitor.has_tripped(table)`, `monitor.trip_time(table)` | Say whether it has tripped, and when it did or will. |
 | `monitor.rearm(table)` | Lets it trip again, keeping what it has used. Fails with `StillOverloaded` if it would trip at once. |
-| `replay(tables, samples)` | Returns the trips in a whole recording. |
+| `replay(tables, samples)` | Returns the trips in a whole recording, up to its last sample. |
 | `conflicts(layers, margin = 0s)` | Lists the ranges of steady levels at which a later table acts before an earlier one, or less than `margin` after it. **Pass a margin, even `1us`, to catch ties.** |
 
 `conflicts` supposes that both tables start fresh. Tables that pass it can still trip out of order
@@ -59,17 +59,33 @@ A monitor keeps no history. With ten steps, a sample takes about 20 ns for each 
 microsecond if it moves to another step. That grows with the number of unrelated durations visited.
 
 ## What's proved
+- After any run of samples and rearms, a table has used exactly what its levels and rests add up to.
+  It trips at the first microsecond, since it was last rearmed, when it's overloaded and has no
+  tolerance left. src/share.stet and src/history.stet state that rule in plain fractions.
 - Repeating a sample at an unchanged level never alters a trip time, then or later.
 - On a new monitor, a steady level trips after exactly its listed duration, and not before.
 - The tolerance used is never below zero or above the whole. Whatever came before, a table has
   tripped by the time that a level has been held for its listed duration.
-- `sample` returns each trip that has come due since the previous sample once, earliest first.
+- `sample` returns each trip that has come due since the previous sample once, with its own table's
+  outcome, earliest first and ties by table. It fails only if time goes back, and then changes nothing.
+- `next_trip` gives the time, table and outcome of the next trip that `sample` will return if the
+  level holds.
+- `rearm` keeps the tolerance used and leaves the other tables alone. It fails only for a tripped
+  table that's overloaded and has no tolerance left, and then changes nothing.
+- `replay` returns one trip for each table that runs out by the last sample, with its exact time and
+  outcome, earliest first. It fails only if time goes back.
 - `conflicts` covers exactly the steady levels at which a backup's listed duration is too short for
-  a primary's, for every pair of layers.
+  a primary's, for every pair of layers. Each range quotes the durations that hold throughout it.
+- `Table.new` refuses just the tables that NOTES.md says it does, and keeps what it's given.
+- Given a valid position and margin, `sample`, `rearm`, `replay` and `conflicts` don't panic, short
+  of running out of memory or stack.
 
-The proofs are checked with Int outcomes, and are about calls that return. Adding to the tolerance
-used and working out the time left are each proved exact, but that they add up to the right trip
-time under a changing level, with recovery and rearming, is only tested, against a model that takes
-one microsecond at a time. Also only tested: which tables are refused, the order of ties, `used`,
-`replay`, and the durations that a conflict quotes. A table's position and a margin's sign are
-checked at run time, and a bad one panics.
+The proofs are checked with Int outcomes, are about calls that return, and take the claims of the
+`big` library as given.
+
+**Only tested:** the float that `used` gives, the reason and wording of a refusal, the order of ties
+in a replay, how conflicts are ordered, split and printed, and that the fractions don't grow with the
+number of samples. The monitor is also tested against two models. One takes a microsecond at a time,
+and the other draws durations and waits of every size up to 36,000 years.
+
+**Checked at run time:** a table's position and a margin's sign. A bad one panics, which is tested.
