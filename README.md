@@ -67,7 +67,8 @@ microsecond if it moves to another step. That grows with the number of unrelated
 - The tolerance used is never below zero or above the whole. Whatever came before, a table has
   tripped by the time that a level has been held for its listed duration.
 - `sample` returns each trip that has come due since the previous sample once, with its own table's
-  outcome, earliest first and ties by table. It fails only if time goes back, and then changes nothing.
+  outcome, earliest first and ties by table. It fails only if time goes back, and then changes
+  nothing.
 - `next_trip` gives the time, table and outcome of the next trip that `sample` will return if the
   level holds.
 - `rearm` keeps the tolerance used and leaves the other tables alone. It fails only for a tripped
@@ -84,8 +85,8 @@ The proofs are checked with Int outcomes, are about calls that return, and take 
 `big` library as given.
 
 **Only tested:** the float that `used` gives, the reason and wording of a refusal, the order of ties
-in a replay, how conflicts are ordered, split and printed, and that the fractions don't grow with the
-number of samples. The monitor is also tested against two models. One takes a microsecond at a time,
-and the other draws durations and waits of every size up to 36,000 years.
+in a replay, how conflicts are ordered, split and printed, and that the fractions don't grow with
+the number of samples. The monitor is also tested against two models. One takes a microsecond at a
+time, and the other draws durations and waits of every size up to 36,000 years.
 
 **Checked at run time:** a table's position and a margin's sign. A bad one panics, which is tested.
