@@ -116,13 +116,13 @@ test "a replay ends at its last sample" {
   expect replay(tables, [start, Sample { at: -1s, level: 0 }]) fails OutOfOrder { .. }
 }
 
-test "a replay lists each table's trip once, and a tie in the order that its samples showed it" {
+test "a replay lists each table's trip once, and a tie by table even if a sample is repeated" {
   tables = [table_of([(2, 0s)], outcome: "cut"), table_of([(1, 5s)], outcome: "warn")]
   cut = Trip<Text> { at: 5s, table: 0, outcome: "cut" }
   warn = Trip<Text> { at: 5s, table: 1, outcome: "warn" }
   (start, surge) = (Sample { at: 0s, level: 1 }, Sample { at: 5s, level: 2 })
   expect replay(tables, [start, surge, Sample { at: 1h, level: 2 }]) == [cut, warn]
-  expect replay(tables, [start, Sample { at: 5s, level: 1 }, surge]) == [warn, cut]
+  expect replay(tables, [start, Sample { at: 5s, level: 1 }, surge]) == [cut, warn]
 }
 
 test "a rearmed table keeps what it has used, and can trip again" {
