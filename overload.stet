@@ -284,8 +284,9 @@ pub fn replay<Outcome: Owned + Copy>(
     every trip in result { is_true_trip(trip, tables, samples) }
   }
 
+  // That leaves only the order open, and it doesn't depend on which sample showed each trip.
   claim if succeeds {
-    every i in 1..result.size { result[i - 1].at <= result[i].at }
+    every i in 1..result.size { is_before(result[i - 1], result[i]) }
   }
 
   var monitor = Monitor.new(tables), trips = List<Trip<Outcome>>()
