@@ -24,7 +24,8 @@
 - A recovery of 0 percent means that tolerance never comes back.
 - A level that falls at the very instant when the tolerance runs out still trips.
 - Several samples may share a time. The last one's level holds, but any of them trips a step of 0s.
-- Trips that tie are in the order of the tables, unless different samples at that time report them.
+- Trips that tie are in the order of the tables. A live monitor holds no trip back, though, so two
+  samples at one time may each return part of a tie.
 - A table that has tripped goes on using and recovering tolerance, and never uses more than all.
 - A table that's rearmed at a safe level with no tolerance left doesn't trip until it's overloaded.
 - A backup that trips at a level where its primary never does is a conflict.

@@ -74,7 +74,7 @@ microsecond if it moves to another step. That grows with the number of unrelated
 - `rearm` keeps the tolerance used and leaves the other tables alone. It fails only for a tripped
   table that's overloaded and has no tolerance left, and then changes nothing.
 - `replay` returns one trip for each table that runs out by the last sample, with its exact time and
-  outcome, earliest first. It fails only if time goes back.
+  outcome, earliest first and ties by table. It fails only if time goes back.
 - `conflicts` covers exactly the steady levels at which a backup's listed duration is too short for
   a primary's, for every pair of layers. Each range quotes the durations that hold throughout it.
 - `Table.new` refuses just the tables that NOTES.md says it does, and keeps what it's given.
@@ -84,9 +84,9 @@ microsecond if it moves to another step. That grows with the number of unrelated
 The proofs are checked with Int outcomes, are about calls that return, and take the claims of the
 `big` library as given.
 
-**Only tested:** the float that `used` gives, the reason and wording of a refusal, the order of ties
-in a replay, how conflicts are ordered, split and printed, and that the fractions don't grow with
-the number of samples. The monitor is also tested against two models. One takes a microsecond at a
-time, and the other draws durations and waits of every size up to 36,000 years.
+**Only tested:** the float that `used` gives, the reason and wording of a refusal, how conflicts are
+ordered, split and printed, and that the fractions don't grow with the number of samples. The
+monitor is also tested against two models. One takes a microsecond at a time, and the other draws
+durations and waits of every size up to 36,000 years.
 
 **Checked at run time:** a table's position and a margin's sign. A bad one panics, which is tested.

@@ -259,8 +259,8 @@ pub fn Monitor.rearm(edit self, table: Size) fails StillOverloaded {
   @meters[table] = meter
 }
 
-// Runs a recording through a new monitor, and returns the trips up to its last sample, earliest
-// first. Each table trips at most once.
+// Runs a recording through a new monitor, and returns the trips up to its last sample. Each table
+// trips at most once. The earliest comes first, and ties are in the order of the tables.
 pub fn replay<Outcome: Owned + Copy>(
   tables: [Table<Outcome>],
   samples: [Sample],
@@ -310,8 +310,6 @@ pub fn replay<Outcome: Owned + Copy>(
         and identical(trip.outcome, tables[trip.table].outcome)
     }
 
-    invariant every i in 1..trips.size { trips[i - 1].at <= trips[i].at }
-
     spec before = monitor
     trips.append(monitor.sample(sample.at, sample.level))
     prove samples[..done + 1] == samples[..done] + [sample]
@@ -329,6 +327,8 @@ pub fn replay<Outcome: Owned + Copy>(
     }
   }
 
+  // Samples that share a time may have shown a tie in any order.
+  trips.sort_by(trip => (trip.at, trip.table))
   trips
 }
 
