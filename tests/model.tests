@@ -83,7 +83,7 @@ test "a monitor agrees with the model" (plans: [Plan; 3], moves: List<Move>) {
 
     if to_rearm is some(index) {
       if models[index].used == whole and models[index].permitted() is not none {
-        expect monitor.rearm(index) fails StillOverloaded { .. }
+        expect monitor.rearm(index) fails refusal and refusal == StillOverloaded { table: index }
       } else {
         monitor.rearm(index)
         models[index].tripped_at = none
