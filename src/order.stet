@@ -33,14 +33,16 @@ pub spec fn is_out_of_order(primary: Duration?, backup: Duration?, margin: Durat
     and not (primary is some(early) and late.micros() - early.micros() >= margin.micros())
 }
 
-// The range isn't empty, and both durations hold at every level in it.
+// The range includes both of its ends, and both durations hold at every level in it.
 pub spec fn is_true_conflict(conflict: Conflict, primary: Curve, backup: Curve) -> Bool {
-  conflict.covers(conflict.lowest) and every level in Int.min_value()..=Int.max_value() {
-    if conflict.covers(level) {
-      primary.permitted(level) == conflict.primary_after
-        and backup.permitted(level) == conflict.backup_after
+  conflict.covers(conflict.lowest)
+    and conflict.covers(conflict.highest else Int.max_value())
+    and every level in Int.min_value()..=Int.max_value() {
+      if conflict.covers(level) {
+        primary.permitted(level) == conflict.primary_after
+          and backup.permitted(level) == conflict.backup_after
+      }
     }
-  }
 }
 
 // Returns the conflicts of one pair, from the lowest level up. Neither curve changes between one
