@@ -4,7 +4,11 @@
 - **Is a tie a conflict?** The spec asks where a backup acts *before* its primary, so a backup that
   acts at the same instant isn't reported. Both would trip, though. A margin of `1us` reports ties.
 - **What happens after a trip?** The spec doesn't say. The table stays tripped until the caller
-  rearms it, and the other tables carry on. Rearming doesn't give back any tolerance.
+  rearms it, and reports no later overload until then. The other tables carry on. Rearming doesn't
+  give back any tolerance.
+- **Should an overload that goes on after a trip take longer to recover from?** It doesn't. A table
+  goes on using and recovering tolerance, but never uses more than all, so an hour past the trip
+  counts the same as a moment. That may flatter a motor whose table only warns.
 - **May a higher level be permitted for longer than a lower one?** Such a table is refused, since
   it's most likely a slip that would let a severe overload run on.
 
@@ -26,7 +30,6 @@
 - Several samples may share a time. The last one's level holds, but any of them trips a step of 0s.
 - Trips that tie are in the order of the tables. A live monitor holds no trip back, though, so two
   samples at one time may each return part of a tie.
-- A table that has tripped goes on using and recovering tolerance, and never uses more than all.
 - A table that's rearmed at a safe level with no tolerance left doesn't trip until it's overloaded.
 - A backup that trips at a level where its primary never does is a conflict.
 - Conflicts are split at each step of either table, and neighbors aren't merged.

@@ -49,14 +49,15 @@ demo/main.stet is a longer example, with recovery and forecasts.
 | `monitor.used(table)` | Gives the fraction of tolerance used, from 0 to 1. |
 | `monitor.has_tripped(table)`, `monitor.trip_time(table)` | Say whether it has tripped, and when it did or will. |
 | `monitor.rearm(table)` | Lets it trip again, keeping what it has used. Fails with `StillOverloaded` if it would trip at once. |
-| `replay(tables, samples)` | Returns the trips in a whole recording, up to its last sample. |
+| `replay(tables, samples)` | Returns each table's first trip in a recording, up to its last sample. It never rearms. |
 | `conflicts(layers, margin = 0s)` | Lists the ranges of steady levels at which a later table acts before an earlier one, or less than `margin` after it. **Pass a margin, even `1us`, to catch ties.** |
 
 `conflicts` supposes that both tables start fresh. Tables that pass it can still trip out of order
 under a changing level, as when the backup recovers more slowly, so `replay` your real loads too.
 
 A monitor keeps no history. With ten steps, a sample takes about 20 ns for each table, or under a
-microsecond if it moves to another step. That grows with the number of unrelated durations visited.
+microsecond if it moves to another step. That grows with the number of unrelated durations visited,
+to about 5 µs for 1,000 steps and 40 µs for 10,000.
 
 ## What's proved
 - After any run of samples and rearms, a table has used exactly what its levels and rests add up to.
