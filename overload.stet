@@ -9,6 +9,7 @@ must only panic explicitly
 
 import ./src/curve { Curve, is_valid_table }
 import ./src/history { follows, follows_sample, has_run_out }
+import ./src/job
 import ./src/meter { Meter, beginning }
 import ./src/share { Share }
 import ./src/order { conflicts_between, is_out_of_order, is_true_conflict }
@@ -18,6 +19,9 @@ pub type Recovery = curve.Recovery
 pub type InvalidTable = curve.InvalidTable
 pub type Sample = history.Sample
 pub type Conflict = order.Conflict
+pub type Stage = job.Stage
+pub type Job = job.Job
+pub type InvalidJob = job.InvalidJob
 
 // How long each level is permitted, how fast tolerance comes back, and what to do once it has all
 // been used. The outcome is any value of yours, and the package only hands it back.

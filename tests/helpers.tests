@@ -1,4 +1,4 @@
-import overload { Recovery, Step, Table }
+import overload { Job, Recovery, Stage, Step, Table }
 
 const slowly = Recovery { percent: 10, per: 1m }
 
@@ -8,4 +8,8 @@ pub fn table_of(
   outcome: Str = "stop",
 ) -> Table<Text> {
   Table.new(rows.map(((level, permitted)) => Step { level, permitted }), recovery, outcome)
+}
+
+pub fn job_of(stages: [(Duration, Int)]) -> Job {
+  Job.new(stages.map(((length, level)) => Stage { level, length }))
 }
