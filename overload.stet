@@ -13,6 +13,7 @@ import ./src/job
 import ./src/meter { Meter, beginning }
 import ./src/share { Share }
 import ./src/order { conflicts_between, is_out_of_order, is_true_conflict }
+import ./src/plan { least_rest }
 
 pub type Step = curve.Step
 pub type Recovery = curve.Recovery
@@ -347,6 +348,15 @@ spec fn is_true_trip<Outcome: Owned + Copy>(
     and every time: Duration {
       has_run_out(tables[trip.table].curve, samples, 0, time) == (trip.at <= time)
     }
+}
+
+// Returns the shortest rest after each run that lets a job repeat for ever with no trip, starting
+// fresh. Every table recovers during the rest. Returns none if no rest will do, or only one that's
+// longer than the largest Duration.
+pub fn rest_needed<Outcome: Owned + Copy>(tables: [Table<Outcome>], job: Job) -> Duration? {
+  var rest = 0s
+  for table in tables { rest = max(rest, try least_rest(table.curve, job)) }
+  rest
 }
 
 // Checks layers that are listed in the order they should act, so that each backs up all those

@@ -60,6 +60,14 @@ pub fn Usage.changed(self, percent: Int, per: Int, elapsed: Int) -> Usage {
   Usage { numerator, denominator }
 }
 
+// Returns the same usage, with a denominator that `divisor` divides too.
+pub fn Usage.refined(self, divisor: Int) -> Usage {
+  require divisor > 0
+
+  (scale, _) = cofactors(@denominator, divisor)
+  Usage { numerator: @numerator.mul_int(scale), denominator: @denominator.mul_int(scale) }
+}
+
 // Multiplying above and below the line doesn't change a fraction, or which side of a limit it's on.
 proof fn same_fraction(a: Int, b: Int, c: Int, d: Int, left: Int, right: Int) {
   require left > 0, right > 0, a * left == c * right, b * left == d * right

@@ -10,6 +10,16 @@ pub fn table_of(
   Table.new(rows.map(((level, permitted)) => Step { level, permitted }), recovery, outcome)
 }
 
+// A table of one step, which recovers all of its tolerance in `recovers_in`.
+pub fn one_step(
+  level: Int,
+  permitted: Duration,
+  recovers_in: Duration,
+  outcome: Str = "stop",
+) -> Table<Text> {
+  table_of([(level, permitted)], Recovery { percent: 100, per: recovers_in }, outcome)
+}
+
 pub fn job_of(stages: [(Duration, Int)]) -> Job {
   Job.new(stages.map(((length, level)) => Stage { level, length }))
 }
