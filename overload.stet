@@ -9,11 +9,11 @@ must only panic explicitly
 
 import ./src/curve { Curve, is_valid_table }
 import ./src/history { follows, follows_sample, has_run_out }
-import ./src/job
+import ./src/job { longest }
 import ./src/meter { Meter, beginning }
 import ./src/share { Share }
 import ./src/order { conflicts_between, is_out_of_order, is_true_conflict }
-import ./src/plan { least_rest }
+import ./src/plan { least_rest, safe_waits }
 
 pub type Step = curve.Step
 pub type Recovery = curve.Recovery
@@ -262,6 +262,23 @@ pub fn Monitor.rearm(edit self, table: Size) fails StillOverloaded {
   meter = @meters[table].rearmed(@tables[table].curve, @now)
   if meter.has_tripped(@now) { fail StillOverloaded { table } }
   @meters[table] = meter
+}
+
+// Returns the shortest wait, from the latest sample, after which a job can run with no trip in the
+// wait or the job. The present level holds during the wait. Returns none if no wait will do, or
+// only one that's longer than the largest Duration.
+//
+// A table that has tripped counts as rearmed, so rearm it before the job.
+pub fn Monitor.wait_needed(self, job: Job) -> Duration? {
+  var earliest = 0s, latest = longest
+  for index, table in @tables {
+    meter = @meters[index]
+    waits = try safe_waits(table.curve, meter.usage_at(table.curve, @now), meter.permitted, job)
+    earliest = max(earliest, waits.earliest)
+    latest = min(latest, waits.latest)
+  }
+
+  if earliest <= latest { earliest } else { none }
 }
 
 // Runs a recording through a new monitor, and returns the trips up to its last sample. Each table

@@ -2,9 +2,32 @@
 
 import ./curve { Curve }
 import ./effect { Effect }
-import ./job { Job }
-import ./scale { Scale, greater }
+import ./job { Job, longest }
+import ./scale { Scale, greater, lesser }
 import ./usage { Usage }
+
+// A range of waits, which includes both ends.
+pub data Waits { earliest: Duration, latest: Duration }
+
+// Returns the waits that get a table through the job with no trip, if there are any. During a wait
+// it's at a level that's permitted for `present`, or at a safe one if that's none.
+pub fn safe_waits(curve: Curve, usage: Usage, present: Duration?, job: Job) -> Waits? {
+  limit = present else return waits_while_recovering(curve, usage, job)
+  if limit <= 0s { return none }
+
+  // Waiting only uses more, so it has to end before the table trips or has too little for the job.
+  scale = Scale.new(curve, usage.refined(limit.micros()), job)
+  room = lesser(scale.whole, Effect.new(scale, curve, job).threshold).sub(scale.start)
+  if room.sign() <= 0 { return none }
+  Waits { earliest: 0s, latest: scale.time_to_use(room, limit) - 1us }
+}
+
+fn waits_while_recovering(curve: Curve, usage: Usage, job: Job) -> Waits? {
+  scale = Scale.new(curve, usage, job)
+  effect = Effect.new(scale, curve, job)
+  if effect.threshold.is_zero() { return none }
+  Waits { earliest: try scale.time_to_regain(effect.excess(scale.start)), latest: longest }
+}
 
 // Returns the shortest rest after each run that lets the job repeat for ever from fresh.
 pub fn least_rest(curve: Curve, job: Job) -> Duration? {

@@ -47,6 +47,13 @@ pub fn Scale.change(self, permitted: Duration?, length: Duration) -> Integer {
   }
 }
 
+// Returns the shortest time that uses at least `parts`, which are no more than the whole, at a
+// level that's permitted for `limit`.
+pub fn Scale.time_to_use(self, parts: Integer, limit: Duration) -> Duration {
+  micros = divided_up(parts.mul_int(limit.micros()), @whole).to_int()
+  (micros else panic("the whole lasts no longer than the limit")) * 1us
+}
+
 // Returns the shortest time at a safe level that gives back at least `parts`, or none if no
 // Duration is long enough.
 pub fn Scale.time_to_regain(self, parts: Integer) -> Duration? {

@@ -1,4 +1,4 @@
-import overload { Job, Recovery, Stage, Step, Table }
+import overload { Job, Monitor, Recovery, Stage, Step, Table }
 
 const slowly = Recovery { percent: 10, per: 1m }
 
@@ -22,4 +22,10 @@ pub fn one_step(
 
 pub fn job_of(stages: [(Duration, Int)]) -> Job {
   Job.new(stages.map(((length, level)) => Stage { level, length }))
+}
+
+pub fn monitor_after(tables: [Table<Text>], samples: [(Duration, Int)]) -> Monitor<Text> {
+  var monitor = Monitor.new(tables)
+  for (at, level) in samples { _ = monitor.sample(at, level) }
+  monitor
 }
