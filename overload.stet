@@ -13,7 +13,7 @@ import ./src/job { longest }
 import ./src/meter { Meter, beginning }
 import ./src/share { Share }
 import ./src/order { conflicts_between, is_out_of_order, is_true_conflict }
-import ./src/plan { least_rest, safe_waits }
+import ./src/plan { first_trip, least_rest, safe_waits }
 
 pub type Step = curve.Step
 pub type Recovery = curve.Recovery
@@ -279,6 +279,33 @@ pub fn Monitor.wait_needed(self, job: Job) -> Duration? {
   }
 
   if earliest <= latest { earliest } else { none }
+}
+
+// A trip that a job would cause, `after` the latest sample. Runs count from 1, and a trip at the
+// instant when one ends belongs to it.
+pub data PlannedTrip<Outcome: Owned + Copy> {
+  after: Duration,
+  table: Size,
+  outcome: Outcome,
+  run: Int,
+}
+
+// Returns each table's first trip if a job starts at the latest sample, and runs again and again
+// with no gap. The earliest comes first, and ties are in the order of the tables. A table is left
+// out if it never trips, or only after the largest Duration.
+//
+// A table that has tripped counts as rearmed, and one that can't be rearmed trips at once.
+pub fn Monitor.trips_if_repeated(self, job: Job) -> List<PlannedTrip<Outcome>> {
+  var trips = List<PlannedTrip<Outcome>>()
+  for index, table in @tables {
+    meter = @meters[index]
+    usage = meter.usage_at(table.curve, @now)
+    (after, run) = first_trip(table.curve, usage, meter.permitted, job) else continue
+    trips.push(PlannedTrip { after, table: index, outcome: table.outcome, run })
+  }
+
+  trips.sort_by(trip => (trip.after, trip.table))
+  trips
 }
 
 // Runs a recording through a new monitor, and returns the trips up to its last sample. Each table

@@ -4,7 +4,7 @@
 import big { Integer }
 import ./curve { Curve }
 import ./job { Job }
-import ./scale { Scale, greater, lesser }
+import ./scale { Scale, divided_up, greater, lesser }
 
 // All three are in the parts of a Scale.
 pub type Effect {
@@ -35,3 +35,16 @@ pub fn Effect.new(scale: Scale, curve: Curve, job: Job) -> Effect {
 
 // Returns how much of `used` has to come back before a run won't trip, which may be 0 or less.
 pub fn Effect.excess(self, used: Integer) -> Integer { used.sub(@threshold).add_int(1) }
+
+// Returns how many runs with no gap end without a trip, and what's used after them. Returns none if
+// they all do.
+pub fn Effect.safe_runs(self, start: Integer) -> (Integer, Integer)? {
+  if start.compare(@threshold) >= 0 { return (Integer.from_int(0), start) }
+  second = greater(start.add(@net), @from_fresh)
+  if second.compare(@threshold) >= 0 { return (Integer.from_int(1), second) }
+
+  // From the second run on, the usage either never rises again, or rises by `net` in each run.
+  if @net.sign() <= 0 { return none }
+  more = divided_up(@threshold.sub(second), @net)
+  (more.add_int(1), second.add(more.mul(@net)))
+}

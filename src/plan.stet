@@ -1,5 +1,6 @@
 // Answers the questions about a job for one table.
 
+import big { Integer }
 import ./curve { Curve }
 import ./effect { Effect }
 import ./job { Job, longest }
@@ -27,6 +28,36 @@ fn waits_while_recovering(curve: Curve, usage: Usage, job: Job) -> Waits? {
   effect = Effect.new(scale, curve, job)
   if effect.threshold.is_zero() { return none }
   Waits { earliest: try scale.time_to_regain(effect.excess(scale.start)), latest: longest }
+}
+
+// Returns how long a table lasts if the job repeats with no gap, and the number of the run that
+// trips it. Until the job starts, it's at a level that's permitted for `present`.
+pub fn first_trip(curve: Curve, usage: Usage, present: Duration?, job: Job) -> (Duration, Int)? {
+  scale = Scale.new(curve, usage, job)
+  if present is not none and scale.start.compare(scale.whole) >= 0 { return (0s, 1) }
+
+  (safe_runs, used) = try Effect.new(scale, curve, job).safe_runs(scale.start)
+  micros =
+    safe_runs.mul_int(job.length.micros()).add_int(time_to_trip(scale, curve, job, used).micros())
+  after = try Duration.checked_from_micros(try micros.to_int())
+  (after, safe_runs.add_int(1).to_int() else panic("each run takes a microsecond or more"))
+}
+
+// Returns how far into a run a table trips, given that it starts with enough used to do so.
+fn time_to_trip(scale: Scale, curve: Curve, job: Job, start: Integer) -> Duration {
+  var used = copy start, elapsed = 0s
+  for stage in job.stages {
+    permitted = curve.permitted(stage.level)
+    next = used.add(scale.change(permitted, stage.length))
+    if permitted is some(limit) and next.compare(scale.whole) >= 0 {
+      return elapsed + scale.time_to_use(scale.whole.sub(used), limit)
+    }
+
+    used = greater(next, Integer.from_int(0))
+    elapsed += stage.length
+  }
+
+  panic("a run that starts at its threshold trips")
 }
 
 // Returns the shortest rest after each run that lets the job repeat for ever from fresh.
