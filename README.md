@@ -2,7 +2,7 @@
 A motor, a network link or a quota can survive a mild overload for minutes and a severe one for
 moments. Give this package stepped tables of level against permitted duration, and then a changing
 level, and it says which table trips and when. It also finds the steady levels at which a backup
-would act before its primary.
+would act before its primary, and plans a job so that nothing trips.
 
 Add it with `stet add DIR local/overload`, where DIR is this folder.
 
@@ -53,11 +53,61 @@ demo/main.stet is a longer example, with recovery and forecasts.
 | `conflicts(layers, margin = 0s)` | Lists the ranges of steady levels at which a later table acts before an earlier one, or less than `margin` after it. **Pass a margin, even `1us`, to catch ties.** |
 
 `conflicts` supposes that both tables start fresh. Tables that pass it can still trip out of order
-under a changing level, as when the backup recovers more slowly, so `replay` your real loads too.
+under a changing level, as when the backup recovers more slowly, so `replay` your real loads too, or
+ask what trips if a job repeats.
 
 A monitor keeps no history. With ten steps, a sample takes about 20 ns for each table, or under a
 microsecond if it moves to another step. That grows with the number of unrelated durations visited,
 to about 5 µs for 1,000 steps and 40 µs for 10,000.
+
+## Planning a job
+A job is a list of stages, each a level held for a length of time. Ask about it before it runs:
+
+```stet
+import local/overload { Job, Monitor, Recovery, Stage, Step, Table, rest_needed }
+
+fn main() {
+  cooling = Recovery { percent: 100, per: 1m }
+  relay = Table<Text>.new([Step { level: 200, permitted: 10s }], cooling, "stop the motor")
+  job = Job.new([Stage { level: 600, length: 5s }, Stage { level: 90, length: 12s }])
+
+  // A restart: the motor trips at 10s, and is switched off.
+  var monitor = Monitor.new([relay])
+  _ = monitor.sample(0s, 600)
+  _ = monitor.sample(10s, 0)
+  if monitor.wait_needed(job) is some(wait) { Console.print("rearm, and restart after {wait}") }
+
+  // A cycle: each run uses half of the tolerance, and gives back only a fifth.
+  for trip in Monitor.new([relay]).trips_if_repeated(job) {
+    Console.print("{trip.outcome} after {trip.after}, in run {trip.run}")
+  }
+
+  if rest_needed([relay], job) is some(rest) { Console.print("so rest for {rest} after each run") }
+}
+```
+```
+rearm, and restart after 30.000001s
+stop the motor after 38s, in run 3
+so rest for 18s after each run
+```
+`stet run demo/plan.stet` carries a restart through, and shows a backup that trips on a fifth start.
+
+| Call | What it does |
+|-|-|
+| `Job.new(stages)` | Makes a job. Fails with `InvalidJob` if a length is negative, or the total is zero or more than the largest Duration. |
+| `monitor.wait_needed(job)` | Gives the shortest wait such that nothing trips in the wait or the job. The present level holds meanwhile, so under an overload a longer wait may not do. |
+| `monitor.trips_if_repeated(job)` | Lists each table's first trip if the job starts now and repeats with no gap, with its time, table, outcome and run. |
+| `rest_needed(tables, job)` | Gives the shortest rest after each run that lets the job repeat for ever, starting fresh. Every table recovers during the rest. |
+
+- **A wait or a rest of `none` means never,** and `0s` means that none is needed. An answer that's
+  longer than the largest Duration, about 36,000 years, counts as never.
+- A monitor's answers are lengths of time from its latest sample, so take a sample before you ask.
+- A tripped table counts as rearmed, but asking changes nothing, so `rearm` it before the job. One
+  that can't be rearmed counts as tripping at once.
+- The answers have no safety margin. A job that starts 1us before its wait is over trips.
+
+The time that a question takes doesn't grow with the wait or the number of runs. With 100 stages at
+unrelated durations and ten tables, each takes about 2 ms.
 
 ## What's proved
 - After any run of samples and rearms, a table has used exactly what its levels and rests add up to.
