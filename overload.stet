@@ -7,6 +7,7 @@ pub module
 
 must only panic explicitly
 
+import ./src/course { repeats_safely }
 import ./src/curve { Curve, is_valid_table }
 import ./src/history { follows, follows_sample, has_run_out }
 import ./src/job { longest }
@@ -398,8 +399,30 @@ spec fn is_true_trip<Outcome: Owned + Copy>(
 // fresh. Every table recovers during the rest. Returns none if no rest will do, or only one that's
 // longer than the largest Duration.
 pub fn rest_needed<Outcome: Owned + Copy>(tables: [Table<Outcome>], job: Job) -> Duration? {
+  claim if result is some(least) { least >= 0s }
+
+  // The answer and any longer rest will do, and a shorter one won't.
+  claim every length: Duration {
+    if length >= 0s {
+      (result is some(least) and least <= length)
+        == every table in tables { repeats_safely(table.curve, job.stages, length.micros()) }
+    }
+  }
+
   var rest = 0s
-  for table in tables { rest = max(rest, try least_rest(table.curve, job)) }
+  for done, table in tables {
+    invariant rest >= 0s
+    invariant every length: Duration {
+      if length >= 0s {
+        (rest <= length) == every earlier in tables[..done] {
+          repeats_safely(earlier.curve, job.stages, length.micros())
+        }
+      }
+    }
+
+    rest = max(rest, try least_rest(table.curve, job))
+  }
+
   rest
 }
 

@@ -1,10 +1,14 @@
 // Sums up what one run of a job does to one table, however much the table has used at the start.
 // That takes three numbers, so no question about a job has to try waits or runs one by one.
 
+part proofs/effect
+
 import big { Integer }
+import ./course { trips_in, used_after, used_after_runs }
 import ./curve { Curve }
-import ./job { Job }
-import ./scale { Scale, divided_up, greater, lesser }
+import ./job { Job, Stage }
+import ./scale { Scale, divided_up, greater, lesser, stay_in_parts }
+import ./share { Share }
 
 // All three are in the parts of a Scale.
 pub type Effect {
@@ -16,10 +20,57 @@ pub type Effect {
   pub readonly from_fresh: Integer,
 }
 
+// An Effect as the proofs see it, which is in plain numbers.
+pub spec data Summary { threshold: Int, net: Int, from_fresh: Int }
+
+pub spec fn Effect.summary(self) -> Summary {
+  Summary { threshold: @threshold.value(), net: @net.value(), from_fresh: @from_fresh.value() }
+}
+
+pub spec fn Summary.leaves(self, used: Int) -> Int { max(used + @net, @from_fresh) }
+
+// What's used after some runs that don't trip, if `rested` parts come back after each.
+pub spec fn Summary.leaves_after(self, used: Int, rested: Int, runs: Int) -> Int {
+  if runs <= 0 {
+    used
+  } else {
+    max(@leaves(@leaves_after(used, rested, runs - 1)) - rested, 0)
+  }
+}
+
+pub spec fn summary_of(scale: Scale, curve: Curve, stages: [Stage]) -> Summary {
+  claim result.threshold >= 0 and result.from_fresh >= max(result.net, 0)
+
+  whole = scale.whole.value()
+  last = stages.last() else return Summary { threshold: whole + 1, net: 0, from_fresh: 0 }
+  before = summary_of(scale, curve, stages[..stages.size - 1])
+  permitted = curve.permitted(last.level)
+  change = scale.parts(permitted, last.length.micros())
+  (net, from_fresh) = (before.net + change, max(before.from_fresh + change, 0))
+  threshold = if permitted is none {
+    before.threshold
+  } else if from_fresh >= whole {
+    0
+  } else {
+    min(before.threshold, whole - net)
+  }
+
+  Summary { threshold, net, from_fresh }
+}
+
 pub fn Effect.new(scale: Scale, curve: Curve, job: Job) -> Effect {
+  claim if scale.is_for(curve, job.stages) {
+    result.summary() == summary_of(scale, curve, job.stages)
+  }
+
   zero = Integer.from_int(0)
   var threshold = scale.whole.add_int(1), net = zero, from_fresh = zero
-  for stage in job.stages {
+  for done, stage in job.stages {
+    invariant if scale.is_for(curve, job.stages) {
+      Effect { threshold, net, from_fresh }.summary()
+        == summary_of(scale, curve, job.stages[..done])
+    }
+
     permitted = curve.permitted(stage.level)
     change = scale.change(permitted, stage.length)
     net = net.add(change)

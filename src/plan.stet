@@ -1,10 +1,14 @@
 // Answers the questions about a job for one table.
 
+part proofs/plan
+
 import big { Integer }
+import ./course { Runs, repeats_safely, trips_in, used_after_runs }
 import ./curve { Curve }
-import ./effect { Effect }
-import ./job { Job, longest }
+import ./effect { Effect, Summary, many_runs, moves_evenly, summary_of }
+import ./job { Job, Stage, longest }
 import ./scale { Scale, greater, lesser }
+import ./share { Share }
 import ./usage { Usage }
 
 // A range of waits, which includes both ends.
@@ -62,8 +66,24 @@ fn time_to_trip(scale: Scale, curve: Curve, job: Job, start: Integer) -> Duratio
 
 // Returns the shortest rest after each run that lets the job repeat for ever from fresh.
 pub fn least_rest(curve: Curve, job: Job) -> Duration? {
+  claim if result is some(least) { least >= 0s }
+  claim every rest: Duration {
+    if rest >= 0s {
+      repeats_safely(curve, job.stages, rest.micros()) == (result is some(least) and least <= rest)
+    }
+  }
+
   scale = Scale.new(curve, Usage.fresh(), job)
   effect = Effect.new(scale, curve, job)
+  prove every rest: Duration {
+    if rest >= 0s {
+      repeats_safely(curve, job.stages, rest.micros())
+        == is_enough(effect.summary(), scale.regained.value() * rest.micros())
+    }
+  } by {
+    if rest >= 0s { rest_is_enough(scale, curve, job.stages, rest.micros()) }
+  }
+
   if effect.threshold.is_zero() { return none }
 
   // The rest has to stop the usage from creeping up, and to make room for the second run. Every

@@ -1,9 +1,13 @@
 // Cuts one table's tolerance into equal parts, so small that each microsecond of a plan uses or
 // gives back a whole number of them. A plan is then exact, with no fractions to add or compare.
 
+part proofs/scale
+
 import big { Integer }
-import ./curve { Curve }
-import ./job { Job }
+import ./course { stay_trips }
+import ./curve { Curve, Recovery }
+import ./job { Job, Stage }
+import ./share { Share, same_after, same_are_whole_together, same_is_transitive }
 import ./usage { Usage }
 
 pub type Scale {
@@ -13,26 +17,91 @@ pub type Scale {
   // How many come back in each microsecond at a safe level.
   pub readonly regained: Integer,
 }
+  claim @whole.value() > 0 and @regained.value() >= 0
+
+// This many parts are the same as that share of the tolerance.
+pub spec fn Scale.stands_for(self, parts: Int, share: Share) -> Bool {
+  0 <= parts <= @whole.value() and share.is_same(Share { top: parts, bottom: @whole.value() })
+}
+
+spec fn divides(permitted: Duration?, number: Int) -> Bool {
+  if permitted is some(limit) and limit > 0s { number % limit.micros() == 0 }
+}
+
+// Each microsecond at this level uses a whole number of parts.
+pub spec fn Scale.suits(self, permitted: Duration?) -> Bool { divides(permitted, @whole.value()) }
+
+pub spec fn Scale.recovers_at(self, recovery: Recovery) -> Bool {
+  recovery.per > 0s
+    and @regained.value() * 100 * recovery.per.micros() == recovery.percent * @whole.value()
+}
+
+pub spec fn Scale.is_for(self, curve: Curve, stages: [Stage]) -> Bool {
+  @recovers_at(curve.recovery)
+    and every stage in stages { stage.length >= 0s and @suits(curve.permitted(stage.level)) }
+}
+
+// What `change` works out.
+pub spec fn Scale.parts(self, permitted: Duration?, micros: Int) -> Int {
+  opaque
+
+  claim if permitted is none { result == -(@regained.value() * micros) }
+  claim if micros >= 0 {
+    if permitted is none { result <= 0 } else { result >= 0 }
+  }
+
+  match permitted {
+    none => -(@regained.value() * micros)
+    some(limit) if limit <= 0s => @whole.value()
+    some(limit) => @whole.value() / limit.micros() * micros
+  }
+}
 
 pub fn Scale.new(curve: Curve, usage: Usage, job: Job) -> Scale {
+  claim result.is_for(curve, job.stages)
+  claim result.stands_for(result.start.value(), usage.share())
+
   per = curve.recovery.per.micros()
   var fine = usage.refined(per)
-  for stage in job.stages {
+  for done, stage in job.stages {
+    invariant fine.share().is_same(usage.share())
+    invariant fine.denominator.value() % per == 0
+    invariant every earlier in job.stages[..done] {
+      divides(curve.permitted(earlier.level), fine.denominator.value())
+    }
+
     if curve.permitted(stage.level) is some(limit) and limit > 0s {
+      spec coarse = fine
       fine = fine.refined(limit.micros())
+      spec (before, after) = (coarse.denominator.value(), fine.denominator.value())
+      proof same_is_transitive(fine.share(), coarse.share(), usage.share())
+      proof still_divides(curve.recovery.per, before, after)
+      prove every earlier in job.stages[..done] {
+        divides(curve.permitted(earlier.level), after)
+      } by {
+        still_divides(curve.permitted(earlier.level), before, after)
+      }
     }
   }
 
-  Scale {
+  spec denominator = fine.denominator.value()
+  scale = Scale {
     whole: fine.denominator.mul_int(100),
     start: fine.numerator,
     regained: divided_up(fine.denominator, Integer.from_int(per)).mul_int(curve.recovery.percent),
   }
+
+  prove every stage in job.stages { scale.suits(curve.permitted(stage.level)) } by {
+    still_divides(curve.permitted(stage.level), denominator, scale.whole.value())
+  }
+
+  scale
 }
 
 // Returns how many parts are used in each microsecond at a level that's permitted for `limit`.
 pub fn Scale.rate(self, limit: Duration) -> Integer {
   require limit > 0s
+  claim if @suits(limit) { result.value() == @whole.value() / limit.micros() }
 
   divided_up(@whole, Integer.from_int(limit.micros()))
 }
@@ -40,6 +109,8 @@ pub fn Scale.rate(self, limit: Duration) -> Integer {
 // Returns how many parts a stay at one level uses, which is negative if they come back. It doesn't
 // stop at nothing or at the whole.
 pub fn Scale.change(self, permitted: Duration?, length: Duration) -> Integer {
+  claim if @suits(permitted) { result.value() == @parts(permitted, length.micros()) }
+
   match permitted {
     none => @regained.mul_int(-length.micros())
     some(limit) if limit <= 0s => @whole
@@ -57,13 +128,24 @@ pub fn Scale.time_to_use(self, parts: Integer, limit: Duration) -> Duration {
 // Returns the shortest time at a safe level that gives back at least `parts`, or none if no
 // Duration is long enough.
 pub fn Scale.time_to_regain(self, parts: Integer) -> Duration? {
+  claim if result is some(least) { least >= 0s }
+  claim every time: Duration {
+    if time >= 0s {
+      (result is some(least) and least <= time)
+        == (@regained.value() * time.micros() >= parts.value())
+    }
+  }
+
   if parts.sign() <= 0 { return 0s }
   if @regained.is_zero() { return none }
   Duration.checked_from_micros(try divided_up(parts, @regained).to_int())
 }
 
 pub fn divided_up(top: Integer, bottom: Integer) -> Integer {
-  top.div_rounded(bottom, :up) else panic("the divisor is positive")
+  require bottom.sign() > 0
+  claim (result.value() - 1) * bottom.value() < top.value() <= result.value() * bottom.value()
+
+  top.div_rounded(bottom, :ceiling) else panic("the divisor is positive")
 }
 
 pub fn greater(a: Integer, b: Integer) -> Integer {

@@ -63,6 +63,9 @@ pub fn Usage.changed(self, percent: Int, per: Int, elapsed: Int) -> Usage {
 // Returns the same usage, with a denominator that `divisor` divides too.
 pub fn Usage.refined(self, divisor: Int) -> Usage {
   require divisor > 0
+  claim result.share().is_same(@share())
+  claim result.denominator.value() % divisor == 0
+  claim result.denominator.value() % @denominator.value() == 0
 
   (scale, _) = cofactors(@denominator, divisor)
   Usage { numerator: @numerator.mul_int(scale), denominator: @denominator.mul_int(scale) }

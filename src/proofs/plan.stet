@@ -1,0 +1,54 @@
+// Why each answer for one table is the one that the rules of counting give.
+
+part of plan
+
+// If a job repeats safely, no run starts at its threshold.
+proof fn stays_below(scale: Scale, curve: Curve, stages: [Stage], rest: Int, runs: Int) {
+  spec run = summary_of(scale, curve, stages)
+
+  require scale.is_for(curve, stages), rest >= 0, runs >= 0, repeats_safely(curve, stages, rest)
+
+  claim every done in 0..=runs {
+    run.leaves_after(0, scale.regained.value() * rest, done) < run.threshold
+  }
+
+  if runs > 0 { stays_below(scale, curve, stages, rest, runs - 1) }
+  many_runs(scale, curve, stages, 0, Share.nothing(), rest, runs)
+  prove not trips_in(
+    curve,
+    used_after_runs(curve, Share.nothing(), stages, rest, Runs { count: runs }.count),
+    stages,
+  )
+}
+
+spec fn is_enough(run: Summary, rested: Int) -> Bool {
+  run.threshold > 0 and rested >= run.net and run.from_fresh - rested < run.threshold
+}
+
+proof fn rest_is_enough(scale: Scale, curve: Curve, stages: [Stage], rest: Int) {
+  spec run = summary_of(scale, curve, stages)
+  spec rested = scale.regained.value() * rest
+
+  require scale.is_for(curve, stages), rest >= 0
+
+  claim repeats_safely(curve, stages, rest) == is_enough(run, rested)
+
+  if is_enough(run, rested) {
+    prove every runs: Runs {
+      not trips_in(curve, used_after_runs(curve, Share.nothing(), stages, rest, runs.count), stages)
+    } by {
+      prove every done in 0..=runs.count { run.leaves_after(0, rested, done) < run.threshold } by {
+        if done > 0 { moves_evenly(run, 0, rested, done) }
+      }
+
+      many_runs(scale, curve, stages, 0, Share.nothing(), rest, runs.count)
+    }
+  } else if repeats_safely(curve, stages, rest) {
+    // A usage that crept up by even one part in each run would have reached the threshold by then.
+    late = run.threshold + 1
+    stays_below(scale, curve, stages, rest, late)
+    moves_evenly(run, 0, rested, late)
+    prove run.leaves_after(0, rested, 0) < run.threshold
+    prove run.leaves_after(0, rested, late) < run.threshold
+  }
+}
