@@ -7,7 +7,7 @@ pub module
 
 must only panic explicitly
 
-import ./src/course { repeats_safely }
+import ./src/course { gets_through, repeats_safely }
 import ./src/curve { Curve, is_valid_table }
 import ./src/history { follows, follows_sample, has_run_out }
 import ./src/job { longest }
@@ -271,15 +271,40 @@ pub fn Monitor.rearm(edit self, table: Size) fails StillOverloaded {
 //
 // A table that has tripped counts as rearmed, so rearm it before the job.
 pub fn Monitor.wait_needed(self, job: Job) -> Duration? {
+  claim if result is some(wait) {
+    wait >= 0s and every table in 0..@tables.size { @can_start_after(wait, table, job) }
+  }
+
+  // No shorter wait will do, and if the answer is none, no wait at all.
+  claim every wait: Duration {
+    if wait >= 0s and every table in 0..@tables.size { @can_start_after(wait, table, job) } {
+      result is some(least) and least <= wait
+    }
+  }
+
   var earliest = 0s, latest = longest
   for index, table in @tables {
-    meter = @meters[index]
-    waits = try safe_waits(table.curve, meter.usage_at(table.curve, @now), meter.permitted, job)
+    invariant earliest >= 0s
+    invariant every wait: Duration {
+      if wait >= 0s {
+        (earliest <= wait <= latest) == every done in 0..index { @can_start_after(wait, done, job) }
+      }
+    }
+
+    waits = try safe_waits(table.curve, @meters[index], @now, job)
     earliest = max(earliest, waits.earliest)
     latest = min(latest, waits.latest)
   }
 
   if earliest <= latest { earliest } else { none }
+}
+
+// Whether one table, once it's rearmed, gets through a wait and then the job with no trip.
+internal spec fn Monitor.can_start_after(self, wait: Duration, table: Size, job: Job) -> Bool {
+  require table < @tables.size
+
+  present = @meters[table].permitted
+  gets_through(@tables[table].curve, @share_used(table), present, wait.micros(), job.stages)
 }
 
 // A trip that a job would cause, `after` the latest sample. Runs count from 1, and a trip at the

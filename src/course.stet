@@ -29,6 +29,18 @@ pub spec fn trips_in(curve: Curve, start: Share, stages: [Stage]) -> Bool {
     )
 }
 
+// Whether a table gets through a wait, at a level that's permitted for `present`, and then a job.
+pub spec fn gets_through(
+  curve: Curve,
+  start: Share,
+  present: Duration?,
+  wait: Int,
+  stages: [Stage],
+) -> Bool {
+  not stay_trips(start, present, wait)
+    and not trips_in(curve, start.after(wait, present, curve.recovery), stages)
+}
+
 // What's used after some runs of a job, each of which is followed by a rest.
 pub spec fn used_after_runs(
   curve: Curve,

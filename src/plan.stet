@@ -3,35 +3,53 @@
 part proofs/plan
 
 import big { Integer }
-import ./course { Runs, repeats_safely, trips_in, used_after_runs }
+import ./course { Runs, gets_through, repeats_safely, trips_in, used_after_runs }
 import ./curve { Curve }
-import ./effect { Effect, Summary, many_runs, moves_evenly, summary_of }
+import ./effect { Effect, Summary, many_runs, moves_evenly, one_run, summary_of }
 import ./job { Job, Stage, longest }
-import ./scale { Scale, greater, lesser }
-import ./share { Share }
+import ./meter { Meter }
+import ./scale { Scale, greater, lesser, stands_for_same, stay_in_parts }
+import ./share { Share, same_is_transitive }
 import ./usage { Usage }
 
 // A range of waits, which includes both ends.
 pub data Waits { earliest: Duration, latest: Duration }
 
-// Returns the waits that get a table through the job with no trip, if there are any. During a wait
-// it's at a level that's permitted for `present`, or at a safe one if that's none.
-pub fn safe_waits(curve: Curve, usage: Usage, present: Duration?, job: Job) -> Waits? {
-  limit = present else return waits_while_recovering(curve, usage, job)
-  if limit <= 0s { return none }
-
-  // Waiting only uses more, so it has to end before the table trips or has too little for the job.
-  scale = Scale.new(curve, usage.refined(limit.micros()), job)
-  room = lesser(scale.whole, Effect.new(scale, curve, job).threshold).sub(scale.start)
-  if room.sign() <= 0 { return none }
-  Waits { earliest: 0s, latest: scale.time_to_use(room, limit) - 1us }
+pub spec fn includes(waits: Waits?, wait: Duration) -> Bool {
+  waits is some(range) and range.earliest <= wait <= range.latest
 }
 
-fn waits_while_recovering(curve: Curve, usage: Usage, job: Job) -> Waits? {
-  scale = Scale.new(curve, usage, job)
+// Returns the waits from `now` that get a table through the job with no trip, if there are any.
+pub fn safe_waits(curve: Curve, meter: Meter, now: Duration, job: Job) -> Waits? {
+  spec used = meter.share_at(curve, now)
+  claim every wait: Duration {
+    if wait >= 0s {
+      includes(result, wait)
+        == gets_through(curve, used, meter.permitted, wait.micros(), job.stages)
+    }
+  }
+
+  if meter.permitted == 0s { return none }
+
+  // The parts have to suit the present level too.
+  usage = meter.usage_at(curve, now)
+  fine = usage.refined(meter.permitted?.micros() else 1)
+  scale = Scale.new(curve, fine, job)
   effect = Effect.new(scale, curve, job)
+  proof same_is_transitive(used, usage.share(), fine.share())
+  proof stands_for_same(scale, scale.start.value(), fine.share(), used)
+  proof waits_in_parts(scale, curve, job.stages, used, meter.permitted)
   if effect.threshold.is_zero() { return none }
-  Waits { earliest: try scale.time_to_regain(effect.excess(scale.start)), latest: longest }
+
+  if meter.permitted is some(limit) {
+    // Waiting only uses more, so it has to end before the table trips or has too little for the
+    // job.
+    room = lesser(scale.whole, effect.threshold).sub(scale.start)
+    if room.sign() <= 0 { return none }
+    Waits { earliest: 0s, latest: scale.time_to_use(room, limit) - 1us }
+  } else {
+    Waits { earliest: try scale.time_to_regain(effect.excess(scale.start)), latest: longest }
+  }
 }
 
 // Returns how long a table lasts if the job repeats with no gap, and the number of the run that
@@ -49,8 +67,12 @@ pub fn first_trip(curve: Curve, usage: Usage, present: Duration?, job: Job) -> (
 
 // Returns how far into a run a table trips, given that it starts with enough used to do so.
 fn time_to_trip(scale: Scale, curve: Curve, job: Job, start: Integer) -> Duration {
+  proved require scale.is_for(curve, job.stages) and 0 <= start.value() <= scale.whole.value()
+
   var used = copy start, elapsed = 0s
   for stage in job.stages {
+    invariant 0 <= used.value() <= scale.whole.value()
+
     permitted = curve.permitted(stage.level)
     next = used.add(scale.change(permitted, stage.length))
     if permitted is some(limit) and next.compare(scale.whole) >= 0 {

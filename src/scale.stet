@@ -60,12 +60,17 @@ pub spec fn Scale.parts(self, permitted: Duration?, micros: Int) -> Int {
 pub fn Scale.new(curve: Curve, usage: Usage, job: Job) -> Scale {
   claim result.is_for(curve, job.stages)
   claim result.stands_for(result.start.value(), usage.share())
+  claim every permitted: Duration? {
+    if divides(permitted, usage.denominator.value()) { result.suits(permitted) }
+  }
 
   per = curve.recovery.per.micros()
   var fine = usage.refined(per)
+  proof all_still_divide(usage.denominator.value(), fine.denominator.value())
   for done, stage in job.stages {
     invariant fine.share().is_same(usage.share())
-    invariant fine.denominator.value() % per == 0
+    invariant divides(curve.recovery.per, fine.denominator.value())
+    invariant keeps_divisors(usage.denominator.value(), fine.denominator.value())
     invariant every earlier in job.stages[..done] {
       divides(curve.permitted(earlier.level), fine.denominator.value())
     }
@@ -73,29 +78,17 @@ pub fn Scale.new(curve: Curve, usage: Usage, job: Job) -> Scale {
     if curve.permitted(stage.level) is some(limit) and limit > 0s {
       spec coarse = fine
       fine = fine.refined(limit.micros())
-      spec (before, after) = (coarse.denominator.value(), fine.denominator.value())
       proof same_is_transitive(fine.share(), coarse.share(), usage.share())
-      proof still_divides(curve.recovery.per, before, after)
-      prove every earlier in job.stages[..done] {
-        divides(curve.permitted(earlier.level), after)
-      } by {
-        still_divides(curve.permitted(earlier.level), before, after)
-      }
+      proof all_still_divide(coarse.denominator.value(), fine.denominator.value())
     }
   }
 
-  spec denominator = fine.denominator.value()
-  scale = Scale {
+  proof all_still_divide(fine.denominator.value(), fine.denominator.value() * 100)
+  Scale {
     whole: fine.denominator.mul_int(100),
     start: fine.numerator,
     regained: divided_up(fine.denominator, Integer.from_int(per)).mul_int(curve.recovery.percent),
   }
-
-  prove every stage in job.stages { scale.suits(curve.permitted(stage.level)) } by {
-    still_divides(curve.permitted(stage.level), denominator, scale.whole.value())
-  }
-
-  scale
 }
 
 // Returns how many parts are used in each microsecond at a level that's permitted for `limit`.
@@ -121,6 +114,14 @@ pub fn Scale.change(self, permitted: Duration?, length: Duration) -> Integer {
 // Returns the shortest time that uses at least `parts`, which are no more than the whole, at a
 // level that's permitted for `limit`.
 pub fn Scale.time_to_use(self, parts: Integer, limit: Duration) -> Duration {
+  proved require 0 <= parts.value() <= @whole.value() and limit >= 0s and @suits(limit)
+  claim 0s <= result <= limit
+  claim every time: Duration {
+    if time >= 0s {
+      (result <= time) == (@parts(limit, time.micros()) >= parts.value())
+    }
+  }
+
   micros = divided_up(parts.mul_int(limit.micros()), @whole).to_int()
   (micros else panic("the whole lasts no longer than the limit")) * 1us
 }

@@ -2,6 +2,33 @@
 
 part of plan
 
+proof fn waits_in_parts(
+  scale: Scale,
+  curve: Curve,
+  stages: [Stage],
+  used: Share,
+  present: Duration?,
+) {
+  spec (start, whole) = (scale.start.value(), scale.whole.value())
+
+  require scale.is_for(curve, stages), scale.suits(present), scale.stands_for(start, used)
+
+  claim every wait: Duration {
+    if wait >= 0s {
+      next = start + scale.parts(present, wait.micros())
+      gets_through(curve, used, present, wait.micros(), stages)
+        == ((present is none or next < whole)
+          and max(next, 0) < summary_of(scale, curve, stages).threshold)
+    }
+  } by {
+    if wait >= 0s {
+      stay_in_parts(scale, curve.recovery, start, used, present, wait.micros())
+      parts = min(max(start + scale.parts(present, wait.micros()), 0), whole)
+      one_run(scale, curve, stages, parts, used.after(wait.micros(), present, curve.recovery))
+    }
+  }
+}
+
 // If a job repeats safely, no run starts at its threshold.
 proof fn stays_below(scale: Scale, curve: Curve, stages: [Stage], rest: Int, runs: Int) {
   spec run = summary_of(scale, curve, stages)

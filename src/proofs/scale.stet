@@ -13,6 +13,23 @@ proof fn still_divides(permitted: Duration?, number: Int, multiple: Int) {
   }
 }
 
+spec fn keeps_divisors(number: Int, multiple: Int) -> Bool {
+  every permitted: Duration? {
+    if divides(permitted, number) { divides(permitted, multiple) }
+  }
+}
+
+proof fn all_still_divide(number: Int, multiple: Int) {
+  require number > 0, multiple % number == 0
+  claim keeps_divisors(number, multiple)
+
+  prove every permitted: Duration? {
+    if divides(permitted, number) { divides(permitted, multiple) }
+  } by {
+    if divides(permitted, number) { still_divides(permitted, number, multiple) }
+  }
+}
+
 proof fn plus_in_parts(used: Int, whole: Int, change: Int, top: Int, bottom: Int) {
   require whole > 0, bottom > 0, change * bottom == top * whole
   claim Share { top: used, bottom: whole }.plus(top, bottom)
@@ -58,4 +75,11 @@ pub proof fn stay_in_parts(
     expected,
   )
   same_are_whole_together(share.after(micros, permitted, recovery), expected)
+}
+
+pub proof fn stands_for_same(scale: Scale, parts: Int, share: Share, other: Share) {
+  require scale.stands_for(parts, share), other.is_same(share)
+  claim scale.stands_for(parts, other)
+
+  same_is_transitive(other, share, Share { top: parts, bottom: scale.whole.value() })
 }
