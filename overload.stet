@@ -7,7 +7,7 @@ pub module
 
 must only panic explicitly
 
-import ./src/course { gets_through, repeats_safely }
+import ./src/course { gets_through, repeats_safely, repeats_trip_by }
 import ./src/curve { Curve, is_valid_table }
 import ./src/history { follows, follows_sample, has_run_out }
 import ./src/job { longest }
@@ -322,16 +322,78 @@ pub data PlannedTrip<Outcome: Owned + Copy> {
 //
 // A table that has tripped counts as rearmed, and one that can't be rearmed trips at once.
 pub fn Monitor.trips_if_repeated(self, job: Job) -> List<PlannedTrip<Outcome>> {
+  claim every trip in result {
+    trip.table < @tables.size and identical(trip.outcome, @tables[trip.table].outcome)
+  }
+
+  claim every trip in result { @is_first_trip(trip.table, job, trip.after, trip.run) }
+  claim every table in 0..@tables.size {
+    result.count(trip => trip.table == table) == if @never_trips(table, job) { 0 } else { 1 }
+  }
+
+  claim every i in 1..result.size {
+    (result[i - 1].after, result[i - 1].table) < (result[i].after, result[i].table)
+  }
+
   var trips = List<PlannedTrip<Outcome>>()
   for index, table in @tables {
-    meter = @meters[index]
-    usage = meter.usage_at(table.curve, @now)
-    (after, run) = first_trip(table.curve, usage, meter.permitted, job) else continue
+    invariant every j in 0..trips.size {
+      trips[j].table < index and every i in 0..j { trips[i].table < trips[j].table }
+    }
+
+    invariant every done in 0..@tables.size {
+      trips.count(trip => trip.table == done)
+        == if done >= index or @never_trips(done, job) { 0 } else { 1 }
+    }
+
+    (after, run) = first_trip(table.curve, @meters[index], @now, job) else continue
+    prove @has_tripped_by(after, run, index, job)
     trips.push(PlannedTrip { after, table: index, outcome: table.outcome, run })
   }
 
   trips.sort_by(trip => (trip.after, trip.table))
   trips
+}
+
+// Whether one table, once it's rearmed, has tripped by `time` in the first `runs` runs of a job.
+internal spec fn Monitor.has_tripped_by(
+  self,
+  time: Duration,
+  runs: Int,
+  table: Size,
+  job: Job,
+) -> Bool {
+  require table < @tables.size
+
+  present = @meters[table].permitted
+  repeats_trip_by(
+    @tables[table].curve,
+    @share_used(table),
+    present,
+    job.stages,
+    runs,
+    time.micros(),
+  )
+}
+
+internal spec fn Monitor.is_first_trip(
+  self,
+  table: Size,
+  job: Job,
+  after: Duration,
+  run: Int,
+) -> Bool {
+  table < @tables.size and run >= 1 and every runs in 1..=Int.max_value() {
+    every time: Duration {
+      @has_tripped_by(time, runs, table, job) == (run <= runs and after <= time)
+    }
+  }
+}
+
+internal spec fn Monitor.never_trips(self, table: Size, job: Job) -> Bool {
+  table < @tables.size and every runs in 1..=Int.max_value() {
+    every time: Duration { not @has_tripped_by(time, runs, table, job) }
+  }
 }
 
 // Runs a recording through a new monitor, and returns the trips up to its last sample. Each table

@@ -2,9 +2,11 @@
 // run. Only claims use this, and it takes none of the short cuts that the plans do. Times and
 // lengths are in microseconds, and have no upper limit.
 
+part proofs/course
+
 import ./curve { Curve }
-import ./job { Stage }
-import ./share { Share }
+import ./job { Stage, micros_in }
+import ./share { Share, same_after, same_are_whole_together }
 
 // Whether a stay at one level has tripped a table once it has lasted for `elapsed`.
 pub spec fn stay_trips(used: Share, permitted: Duration?, elapsed: Int) -> Bool {
@@ -27,6 +29,15 @@ pub spec fn trips_in(curve: Curve, start: Share, stages: [Stage]) -> Bool {
       curve.permitted(last.level),
       last.length.micros(),
     )
+}
+
+// Whether it has done so by `time`, which counts from the start of the first stage.
+pub spec fn trips_by(curve: Curve, start: Share, stages: [Stage], time: Int) -> Bool {
+  last = stages.last() else return false
+  before = stages[..stages.size - 1]
+  elapsed = min(time - micros_in(before), last.length.micros())
+  trips_by(curve, start, before, time)
+    or stay_trips(used_after(curve, start, before), curve.permitted(last.level), elapsed)
 }
 
 // Whether a table gets through a wait, at a level that's permitted for `present`, and then a job.
@@ -52,6 +63,33 @@ pub spec fn used_after_runs(
   if runs <= 0 { return start }
   used_after(curve, used_after_runs(curve, start, stages, rest, runs - 1), stages)
     .after(rest, none, curve.recovery)
+}
+
+// Whether one of those runs has tripped a table by `time`.
+pub spec fn runs_trip_by(
+  curve: Curve,
+  start: Share,
+  stages: [Stage],
+  rest: Int,
+  runs: Int,
+  time: Int,
+) -> Bool {
+  if runs <= 0 { return false }
+  used = used_after_runs(curve, start, stages, rest, runs - 1)
+  runs_trip_by(curve, start, stages, rest, runs - 1, time)
+    or trips_by(curve, used, stages, time - (runs - 1) * (micros_in(stages) + rest))
+}
+
+// The same with no rest, for a table that may be too overloaded at the start to be rearmed.
+pub spec fn repeats_trip_by(
+  curve: Curve,
+  start: Share,
+  present: Duration?,
+  stages: [Stage],
+  runs: Int,
+  time: Int,
+) -> Bool {
+  time >= 0 and (stay_trips(start, present, 0) or runs_trip_by(curve, start, stages, 0, runs, time))
 }
 
 // Any number of runs. An `every` over Int would stop at 64 bits, and a trip may be further off.

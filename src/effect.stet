@@ -4,7 +4,7 @@
 part proofs/effect
 
 import big { Integer }
-import ./course { trips_in, used_after, used_after_runs }
+import ./course { Runs, trips_in, used_after, used_after_runs }
 import ./curve { Curve }
 import ./job { Job, Stage }
 import ./scale { Scale, divided_up, greater, lesser, stay_in_parts }
@@ -90,6 +90,18 @@ pub fn Effect.excess(self, used: Integer) -> Integer { used.sub(@threshold).add_
 // Returns how many runs with no gap end without a trip, and what's used after them. Returns none if
 // they all do.
 pub fn Effect.safe_runs(self, start: Integer) -> (Integer, Integer)? {
+  spec run = @summary()
+  spec first = start.value()
+  proved require run.from_fresh >= 0
+  claim if result is some((runs, used)) {
+    runs.value() >= 0
+      and used.value() == run.leaves_after(first, 0, runs.value())
+      and used.value() >= run.threshold
+      and every earlier in 0..runs.value() { run.leaves_after(first, 0, earlier) < run.threshold }
+  } else {
+    every runs: Runs { run.leaves_after(first, 0, runs.count) < run.threshold }
+  }
+
   if start.compare(@threshold) >= 0 { return (Integer.from_int(0), start) }
   second = greater(start.add(@net), @from_fresh)
   if second.compare(@threshold) >= 0 { return (Integer.from_int(1), second) }

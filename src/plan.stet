@@ -3,10 +3,14 @@
 part proofs/plan
 
 import big { Integer }
-import ./course { Runs, gets_through, repeats_safely, trips_in, used_after_runs }
+import ./course {
+  Runs, are_safe, first_run_decides, first_stage_decides, gets_through, repeats_trip_by,
+  runs_trip_by, safe_runs_never_trip, same_course, stay_trips, trips_by, used_after, repeats_safely,
+  trips_in, used_after_runs,
+}
 import ./curve { Curve }
 import ./effect { Effect, Summary, many_runs, moves_evenly, one_run, summary_of }
-import ./job { Job, Stage, longest }
+import ./job { Job, Stage, longest, micros_in }
 import ./meter { Meter }
 import ./scale { Scale, greater, lesser, stands_for_same, stay_in_parts }
 import ./share { Share, same_is_transitive }
@@ -52,37 +56,75 @@ pub fn safe_waits(curve: Curve, meter: Meter, now: Duration, job: Job) -> Waits?
   }
 }
 
-// Returns how long a table lasts if the job repeats with no gap, and the number of the run that
-// trips it. Until the job starts, it's at a level that's permitted for `present`.
-pub fn first_trip(curve: Curve, usage: Usage, present: Duration?, job: Job) -> (Duration, Int)? {
-  scale = Scale.new(curve, usage, job)
-  if present is not none and scale.start.compare(scale.whole) >= 0 { return (0s, 1) }
+// Returns how long a table lasts from `now` if the job repeats with no gap, and the number of the
+// run that trips it.
+pub fn first_trip(curve: Curve, meter: Meter, now: Duration, job: Job) -> (Duration, Int)? {
+  spec start = meter.share_at(curve, now)
+  claim if result is some((after, run)) { after >= 0s and run >= 1 }
+  claim every runs in 1..=Int.max_value() {
+    every time: Duration {
+      repeats_trip_by(curve, start, meter.permitted, job.stages, runs, time.micros())
+        == (result is some((after, run)) and run <= runs and after <= time)
+    }
+  }
 
-  (safe_runs, used) = try Effect.new(scale, curve, job).safe_runs(scale.start)
-  micros =
-    safe_runs.mul_int(job.length.micros()).add_int(time_to_trip(scale, curve, job, used).micros())
+  usage = meter.usage_at(curve, now)
+  scale = Scale.new(curve, usage, job)
+  proof stands_for_same(scale, scale.start.value(), usage.share(), start)
+  proof trips_at_once(scale, curve, meter, now)
+  if meter.permitted is not none and scale.start.compare(scale.whole) >= 0 { return (0s, 1) }
+
+  (safe_runs, used) = Effect.new(scale, curve, job).safe_runs(scale.start) else {
+    proof no_run_trips(scale, curve, job.stages, start)
+    return none
+  }
+
+  proof runs_are_safe(scale, curve, job.stages, start, safe_runs.value())
+  offset = time_to_trip(scale, curve, job, used)
+  proof next_run_trips(scale, curve, job.stages, start, safe_runs.value(), used.value(), offset)
+  micros = safe_runs.mul_int(job.length.micros()).add_int(offset.micros())
   after = try Duration.checked_from_micros(try micros.to_int())
   (after, safe_runs.add_int(1).to_int() else panic("each run takes a microsecond or more"))
 }
 
 // Returns how far into a run a table trips, given that it starts with enough used to do so.
 fn time_to_trip(scale: Scale, curve: Curve, job: Job, start: Integer) -> Duration {
+  spec share = Share { top: start.value(), bottom: scale.whole.value() }
   proved require scale.is_for(curve, job.stages) and 0 <= start.value() <= scale.whole.value()
+  proved require start.value() >= summary_of(scale, curve, job.stages).threshold
+  claim 0s <= result <= job.length
+  claim every time: Duration {
+    trips_by(curve, share, job.stages, time.micros()) == (result <= time)
+  }
 
   var used = copy start, elapsed = 0s
-  for stage in job.stages {
-    invariant 0 <= used.value() <= scale.whole.value()
+  for done, stage in job.stages {
+    invariant elapsed.micros() == micros_in(job.stages[..done])
+    invariant scale.stands_for(used.value(), used_after(curve, share, job.stages[..done]))
+    invariant not trips_in(curve, share, job.stages[..done])
 
     permitted = curve.permitted(stage.level)
     next = used.add(scale.change(permitted, stage.length))
+    spec so_far = used_after(curve, share, job.stages[..done])
+    proof stay_in_parts(
+      scale,
+      curve.recovery,
+      used.value(),
+      so_far,
+      permitted,
+      stage.length.micros(),
+    )
     if permitted is some(limit) and next.compare(scale.whole) >= 0 {
-      return elapsed + scale.time_to_use(scale.whole.sub(used), limit)
+      offset = scale.time_to_use(scale.whole.sub(used), limit)
+      proof this_stage_trips(scale, curve, job.stages, share, done, used.value(), offset)
+      return elapsed + offset
     }
 
     used = greater(next, Integer.from_int(0))
     elapsed += stage.length
   }
 
+  proof one_run(scale, curve, job.stages, start.value(), share)
   panic("a run that starts at its threshold trips")
 }
 

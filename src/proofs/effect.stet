@@ -72,6 +72,7 @@ pub proof fn moves_evenly(run: Summary, used: Int, rested: Int, runs: Int) {
   require runs >= 1
 
   spec second = max(run.leaves(used) - rested, 0)
+  about run.leaves_after(used, rested, runs)
   claim run.leaves_after(used, rested, runs)
     == max(second + (runs - 1) * (run.net - rested), max(run.from_fresh - rested, 0))
 

@@ -29,6 +29,132 @@ proof fn waits_in_parts(
   }
 }
 
+proof fn trips_at_once(scale: Scale, curve: Curve, meter: Meter, now: Duration) {
+  spec (used, whole) = (scale.start.value(), scale.whole.value())
+
+  require scale.stands_for(used, meter.share_at(curve, now))
+
+  claim stay_trips(meter.share_at(curve, now), meter.permitted, 0)
+    == (meter.permitted is not none and used >= whole)
+}
+
+proof fn runs_are_safe(scale: Scale, curve: Curve, stages: [Stage], start: Share, runs: Int) {
+  spec (run, used) = (summary_of(scale, curve, stages), scale.start.value())
+
+  require scale.is_for(curve, stages), scale.stands_for(used, start), runs >= 0
+  require every earlier in 0..runs { run.leaves_after(used, 0, earlier) < run.threshold }
+
+  claim are_safe(curve, start, stages, 0, runs)
+  claim scale.stands_for(
+    run.leaves_after(used, 0, runs),
+    used_after_runs(curve, start, stages, 0, runs),
+  )
+
+  many_runs(scale, curve, stages, used, start, 0, runs)
+  prove every done in 0..runs {
+    not trips_in(curve, used_after_runs(curve, start, stages, 0, done), stages)
+  } by {
+    many_runs(scale, curve, stages, used, start, 0, done)
+  }
+}
+
+proof fn no_run_trips(scale: Scale, curve: Curve, stages: [Stage], start: Share) {
+  spec (run, used) = (summary_of(scale, curve, stages), scale.start.value())
+
+  require scale.is_for(curve, stages), scale.stands_for(used, start)
+  require every runs: Runs { run.leaves_after(used, 0, runs.count) < run.threshold }
+
+  claim every runs in 1..=Int.max_value() {
+    every time: Duration {
+      not runs_trip_by(curve, start, stages, 0, runs, time.micros())
+    }
+  } by {
+    prove every earlier in 0..runs {
+      run.leaves_after(used, 0, Runs { count: earlier }.count) < run.threshold
+    }
+
+    runs_are_safe(scale, curve, stages, start, runs)
+    safe_runs_never_trip(curve, start, stages, 0, runs, time.micros())
+  }
+}
+
+proof fn next_run_trips(
+  scale: Scale,
+  curve: Curve,
+  stages: [Stage],
+  start: Share,
+  safe: Int,
+  used: Int,
+  offset: Duration,
+) {
+  spec share = Share { top: used, bottom: scale.whole.value() }
+  spec actual = used_after_runs(curve, start, stages, 0, safe)
+
+  require scale.is_for(curve, stages), safe >= 0, are_safe(curve, start, stages, 0, safe)
+  require actual.is_same(share), 0 <= offset.micros() <= micros_in(stages)
+  require every time: Duration {
+    trips_by(curve, share, stages, time.micros()) == (offset <= time)
+  }
+
+  claim every runs in 1..=Int.max_value() {
+    every time: Duration {
+      runs_trip_by(curve, start, stages, 0, runs, time.micros())
+        == (runs > safe and safe * micros_in(stages) + offset.micros() <= time.micros())
+    }
+  } by {
+    first_run_decides(curve, start, stages, safe, offset, runs, time)
+  }
+
+  prove every time: Duration {
+    trips_by(curve, actual, stages, time.micros()) == (offset <= time)
+  } by {
+    same_course(curve, actual, share, stages, time.micros())
+  }
+}
+
+proof fn this_stage_trips(
+  scale: Scale,
+  curve: Curve,
+  stages: [Stage],
+  start: Share,
+  first: Int,
+  used: Int,
+  offset: Duration,
+) {
+  require scale.is_for(curve, stages), 0 <= first < stages.size
+
+  spec (share, permitted) =
+    (used_after(curve, start, stages[..first]), curve.permitted(stages[first].level))
+
+  require scale.stands_for(used, share),
+    permitted is not none,
+    not trips_in(curve, start, stages[..first])
+  require 0s <= offset <= stages[first].length
+  require every time: Duration {
+    if time >= 0s {
+      (offset <= time) == (used + scale.parts(permitted, time.micros()) >= scale.whole.value())
+    }
+  }
+
+  claim micros_in(stages[..first]) + offset.micros() <= micros_in(stages)
+  claim every time: Duration {
+    trips_by(curve, start, stages, time.micros())
+      == (micros_in(stages[..first]) + offset.micros() <= time.micros())
+  } by {
+    first_stage_decides(curve, start, stages, first, offset, time.micros())
+  }
+
+  prove every time: Duration {
+    stay_trips(share, permitted, time.micros()) == (offset <= time)
+  } by {
+    if time >= 0s {
+      stay_in_parts(scale, curve.recovery, used, share, permitted, time.micros())
+    }
+  }
+
+  first_stage_decides(curve, start, stages, first, offset, 0)
+}
+
 // If a job repeats safely, no run starts at its threshold.
 proof fn stays_below(scale: Scale, curve: Curve, stages: [Stage], rest: Int, runs: Int) {
   spec run = summary_of(scale, curve, stages)
