@@ -271,6 +271,7 @@ pub fn Monitor.rearm(edit self, table: Size) fails StillOverloaded {
 //
 // A table that has tripped counts as rearmed, so rearm it before the job.
 pub fn Monitor.wait_needed(self, job: Job) -> Duration? {
+  claim never panics except ["deep recursion"]
   claim if result is some(wait) {
     wait >= 0s and every table in 0..@tables.size { @can_start_after(wait, table, job) }
   }
@@ -322,6 +323,7 @@ pub data PlannedTrip<Outcome: Owned + Copy> {
 //
 // A table that has tripped counts as rearmed, and one that can't be rearmed trips at once.
 pub fn Monitor.trips_if_repeated(self, job: Job) -> List<PlannedTrip<Outcome>> {
+  claim never panics except ["deep recursion"]
   claim every trip in result {
     trip.table < @tables.size and identical(trip.outcome, @tables[trip.table].outcome)
   }
@@ -486,6 +488,7 @@ spec fn is_true_trip<Outcome: Owned + Copy>(
 // fresh. Every table recovers during the rest. Returns none if no rest will do, or only one that's
 // longer than the largest Duration.
 pub fn rest_needed<Outcome: Owned + Copy>(tables: [Table<Outcome>], job: Job) -> Duration? {
+  claim never panics except ["deep recursion"]
   claim if result is some(least) { least >= 0s }
 
   // The answer and any longer rest will do, and a shorter one won't.
