@@ -1,8 +1,12 @@
 // Laws about several calls, each written as a function that makes them. This file is only here for
 // its proofs, and the package's users can't import it.
-import ./overload { Monitor, Table }
+import ./overload { Job, Monitor, Table }
+import ./src/course { trips_by, trips_within, used_after }
 import ./src/history { Sample, follows, follows_rearm, follows_sample, has_run_out, used_at }
+import ./src/job { micros_in }
 import ./src/meter { beginning, is_by }
+import ./src/playback { held, waited }
+import ./src/share { Share }
 
 // Repeating a sample moves no trip time. After the next sample, a monitor that saw the repeat is
 // the same as one that didn't, so nothing later can differ either.
@@ -174,4 +178,75 @@ pub fn forecast_comes_true(
       trips.is_empty()
     }
   )
+}
+
+// Gives a monitor a job's levels from `start` on. One of its tables has used `used` by then.
+fn run_job(
+  edit monitor: Monitor<Int>,
+  job: Job,
+  start: Duration,
+  table: Size,
+  used: ProofOnly<Share>,
+) {
+  require table < monitor.tables.size
+  require monitor.now <= start, start.micros() + job.length.micros() <= 1 << 60
+  spec curve = (old monitor).tables[table].curve
+  spec first = (old monitor).meters[table]
+  spec end = start + job.length
+  proved require monitor.meters[table].share_at(monitor.tables[table].curve, start).is_same(used)
+  claim succeeds and identical(monitor.tables, old monitor.tables) and monitor.now <= end
+  claim monitor.meters[table].share_at(curve, end).is_same(used_after(curve, used, job.stages))
+  claim every time: Duration {
+    monitor.meters[table].has_tripped(min(time, end))
+      == (first.has_tripped(min(time, start))
+        or trips_by(curve, used, job.stages, time.micros() - start.micros()))
+  }
+
+  var at = start
+  for done, stage in job.stages {
+    invariant identical(monitor.tables, old monitor.tables) and monitor.now <= at
+    invariant at.micros() == start.micros() + micros_in(job.stages[..done])
+    invariant monitor.meters[table].share_at(curve, at)
+      .is_same(used_after(curve, used, job.stages[..done]))
+    invariant every time: Duration {
+      monitor.meters[table].has_tripped(min(time, at))
+        == (first.has_tripped(min(time, start))
+          or trips_by(curve, used, job.stages[..done], time.micros() - start.micros()))
+    }
+
+    spec before = monitor.meters[table]
+    _ = monitor.sample(at, stage.level)
+    prove micros_in(job.stages[..done + 1]) <= micros_in(job.stages)
+    spec so_far = used_after(curve, used, job.stages[..done])
+    proof held(before, monitor.meters[table], curve, so_far, stage.level, at, at + stage.length)
+    at += stage.length
+  }
+}
+
+// A table that's rearmed, left to wait and then given a job doesn't trip if that was the planned
+// wait. For any wait, it trips just when the claims of `wait_needed` take it to.
+pub fn wait_comes_true(
+  take monitor: Monitor<Int>,
+  table: Size,
+  job: Job,
+  wait: Duration,
+) -> ProofOnly<Bool> {
+  require table < monitor.tables.size, wait >= 0s
+  require monitor.now.micros() + wait.micros() + job.length.micros() <= 1 << 60
+  claim succeeds and result
+
+  planned = monitor.wait_needed(job)
+  spec can_start = monitor.can_start_after(wait, table, job)
+  spec curve = monitor.tables[table].curve
+  spec used = monitor.share_used(table)
+  spec rested = used.after(wait.micros(), monitor.meters[table].permitted, curve.recovery)
+  monitor.rearm(table) catch _ { return proof_only(not can_start and planned != wait) }
+
+  start = monitor.now + wait
+  end = start + job.length
+  proof waited(monitor.meters[table], curve, used, monitor.now, start)
+  run_job(edit monitor, job, start, table, proof_only(rested))
+  proof trips_within(curve, rested, job.stages, job.length.micros())
+  trips = monitor.trip_time(table) is some(time) and time <= end
+  proof_only(trips == not can_start and not (trips and planned == wait))
 }

@@ -18,7 +18,7 @@ pub proof fn same_course(curve: Curve, a: Share, b: Share, stages: [Stage], time
   }
 }
 
-pub proof fn same_stay(curve: Curve, a: Share, b: Share, permitted: Duration?, elapsed: Int) {
+proof fn same_stay(curve: Curve, a: Share, b: Share, permitted: Duration?, elapsed: Int) {
   require a.is_same(b)
   claim stay_trips(a, permitted, elapsed) == stay_trips(b, permitted, elapsed)
 

@@ -2,7 +2,7 @@
 
 part of meter
 
-proof fn counts_on(meter: Meter, curve: Curve, now: Duration) {
+pub proof fn counts_on(meter: Meter, curve: Curve, now: Duration) {
   require meter.since <= now
   claim meter.counts_from(curve, now, meter.share_at(curve, now))
 

@@ -1,0 +1,80 @@
+// Why a meter that's given a plan's levels does what src/course.stet says. Only proofs use this.
+
+import ./course { stay_trips }
+import ./curve { Curve }
+import ./meter { Meter, counts_on }
+import ./share { Share, same_after, same_are_whole_together, same_is_transitive }
+
+// A meter that counts on from the right usage has the right usage later, and runs out on time.
+proof fn stays_on_course(
+  meter: Meter,
+  curve: Curve,
+  start: Duration,
+  from: Share,
+  used: Share,
+  time: Duration,
+) {
+  require meter.counts_from(curve, start, from), from.is_same(used), start <= time
+
+  spec elapsed = time.micros() - start.micros()
+  claim meter.share_at(curve, time).is_same(used.after(elapsed, meter.permitted, curve.recovery))
+  claim meter.is_exhausted_at(time) == stay_trips(used, meter.permitted, elapsed)
+
+  expected = used.after(elapsed, meter.permitted, curve.recovery)
+  same_after(from, used, elapsed, meter.permitted, curve.recovery)
+  same_is_transitive(meter.share_at(curve, time), meter.carried(curve, from, start, time), expected)
+  same_are_whole_together(meter.share_at(curve, time), expected)
+}
+
+// A meter that hasn't tripped is left at its present level from `start` to `end`.
+pub proof fn waited(meter: Meter, curve: Curve, used: Share, start: Duration, end: Duration) {
+  require meter.since <= start <= end, not meter.has_tripped(start)
+  require meter.share_at(curve, start).is_same(used)
+
+  spec length = end.micros() - start.micros()
+  claim meter.share_at(curve, end).is_same(used.after(length, meter.permitted, curve.recovery))
+  claim meter.has_tripped(end) == stay_trips(used, meter.permitted, length)
+
+  counts_on(meter, curve, start)
+  stays_on_course(meter, curve, start, meter.share_at(curve, start), used, end)
+}
+
+// A meter is given a level at `start`, which holds until `end`.
+pub proof fn held(
+  before: Meter,
+  after: Meter,
+  curve: Curve,
+  used: Share,
+  level: Int,
+  start: Duration,
+  end: Duration,
+) {
+  require before.since <= start <= end, before.share_at(curve, start).is_same(used)
+  require before.observed(curve, start, level) returns _
+  require identical(after, before.observed(curve, start, level))
+
+  spec length = end.micros() - start.micros()
+  spec permitted = curve.permitted(level)
+  claim after.share_at(curve, end).is_same(used.after(length, permitted, curve.recovery))
+  claim every time: Duration {
+    after.has_tripped(min(time, end))
+      == (before.has_tripped(min(time, start))
+        or stay_trips(used, permitted, min(time.micros() - start.micros(), length)))
+  } by {
+    if start <= time {
+      stays_on_course(after, curve, start, before.share_at(curve, start), used, min(time, end))
+    }
+  }
+
+  stays_on_course(after, curve, start, before.share_at(curve, start), used, end)
+}
+
+// A rest of no length changes nothing.
+pub proof fn unrested(meter: Meter, curve: Curve, used: Share, now: Duration) {
+  require meter.share_at(curve, now).is_same(used)
+  claim meter.share_at(curve, now).is_same(used.after(0, none, curve.recovery))
+
+  prove 0 <= used.top <= used.bottom
+
+  same_is_transitive(meter.share_at(curve, now), used, used.after(0, none, curve.recovery))
+}
