@@ -1,11 +1,14 @@
 // Laws about several calls, each written as a function that makes them. This file is only here for
 // its proofs, and the package's users can't import it.
-import ./overload { Job, Monitor, Table }
-import ./src/course { trips_by, trips_within, used_after }
+import ./overload { Job, Monitor, Stage, Table, rest_needed }
+import ./src/course {
+  Runs, are_safe, runs_trip_by, runs_trip_within, trips_by, trips_in, trips_within, used_after,
+  used_after_runs,
+}
 import ./src/history { Sample, follows, follows_rearm, follows_sample, has_run_out, used_at }
 import ./src/job { micros_in }
 import ./src/meter { beginning, is_by }
-import ./src/playback { held, waited }
+import ./src/playback { held, unrested, waited }
 import ./src/share { Share }
 
 // Repeating a sample moves no trip time. After the next sample, a monitor that saw the repeat is
@@ -249,4 +252,159 @@ pub fn wait_comes_true(
   proof trips_within(curve, rested, job.stages, job.length.micros())
   trips = monitor.trip_time(table) is some(time) and time <= end
   proof_only(trips == not can_start and not (trips and planned == wait))
+}
+
+// Gives a monitor some runs of a job, each followed by any rest, and returns when they end.
+fn repeat_job(
+  edit monitor: Monitor<Int>,
+  job: Job,
+  rest: Stage?,
+  runs: Int,
+  start: Duration,
+  table: Size,
+  used: ProofOnly<Share>,
+) -> Duration {
+  spec pause = (rest?.length else 0s).micros()
+  spec period = job.length.micros() + pause
+  spec curve = (old monitor).tables[table].curve
+  spec first = (old monitor).meters[table]
+  require table < monitor.tables.size, runs >= 0, monitor.now <= start
+  proved require pause >= 0 and start.micros() + runs * period <= 1 << 60
+  proved require if rest is some(stage) { monitor.tables[table].permitted(stage.level) is none }
+  proved require monitor.meters[table].share_at(monitor.tables[table].curve, start).is_same(used)
+  claim succeeds and identical(monitor.tables, old monitor.tables)
+  claim succeeds and result.micros() == start.micros() + runs * period
+  claim succeeds and every time: Duration {
+    monitor.meters[table].has_tripped(min(time, result))
+      == (first.has_tripped(min(time, start))
+        or runs_trip_by(curve, used, job.stages, pause, runs, time.micros() - start.micros()))
+  }
+
+  var at = start
+  for done in 0..runs {
+    invariant identical(monitor.tables, old monitor.tables) and monitor.now <= at
+    invariant at.micros() == start.micros() + done * period
+    invariant monitor.meters[table].share_at(curve, at)
+      .is_same(used_after_runs(curve, used, job.stages, pause, done))
+    invariant every time: Duration {
+      monitor.meters[table].has_tripped(min(time, at))
+        == (first.has_tripped(min(time, start))
+          or runs_trip_by(curve, used, job.stages, pause, done, time.micros() - start.micros()))
+    }
+
+    prove at.micros() + period <= 1 << 60
+    spec so_far = used_after_runs(curve, used, job.stages, pause, done)
+    run_job(edit monitor, job, at, table, proof_only(so_far))
+    at += job.length
+
+    spec before = monitor.meters[table]
+    spec after_run = used_after(curve, so_far, job.stages)
+    if rest is some(stage) {
+      _ = monitor.sample(at, stage.level)
+      proof held(
+        before,
+        monitor.meters[table],
+        curve,
+        after_run,
+        stage.level,
+        at,
+        at + stage.length,
+      )
+      at += stage.length
+    } else {
+      proof unrested(before, curve, after_run, at)
+    }
+  }
+
+  at
+}
+
+// A table that's rearmed and then given some runs of a job trips at just the planned time, if the
+// planned run is among them, and otherwise not at all. One that can't be rearmed is planned for 0s.
+pub fn repeats_come_true(
+  take monitor: Monitor<Int>,
+  table: Size,
+  job: Job,
+  runs: Int,
+) -> ProofOnly<Bool> {
+  require table < monitor.tables.size, runs >= 1
+  require max(monitor.now.micros(), 0) + runs * job.length.micros() <= 1 << 60
+  claim succeeds and result
+
+  planned = monitor.trips_if_repeated(job).first_where(trip => trip.table == table)
+  spec asked = monitor
+  spec used = monitor.share_used(table)
+  start = monitor.now
+  prove asked.has_tripped_by(0s, 1, table, job)
+    == (planned is some(trip) and trip.run <= 1 and trip.after <= 0s)
+  monitor.rearm(table) catch _ {
+    prove not asked.has_tripped_by(-1us, 1, table, job)
+    return proof_only(planned is some(trip) and trip.after == 0s and trip.run == 1)
+  }
+
+  proof waited(monitor.meters[table], monitor.tables[table].curve, used, start, start)
+  end = repeat_job(edit monitor, job, none, runs, start, table, proof_only(used))
+  prove every time: Duration {
+    if start <= time <= end {
+      monitor.meters[table].has_tripped(time)
+        == asked.has_tripped_by(time - start, runs, table, job)
+    }
+  }
+
+  trip_time = monitor.trip_time(table)
+  proof_only(
+    every time: Duration {
+      if start <= time <= end {
+        (trip_time is some(at) and at <= time)
+          == (planned is some(trip) and trip.run <= runs and trip.after <= time - start)
+      }
+    }
+  )
+}
+
+// A new monitor never trips if it's given the planned rest after each run. With any rest, it trips
+// just when the claims of `rest_needed` take it to.
+pub fn rest_comes_true(
+  tables: [Table<Int>],
+  table: Size,
+  job: Job,
+  rest: Stage,
+  runs: Int,
+  start: Duration,
+) -> ProofOnly<Bool> {
+  require table < tables.size,
+    runs >= 0,
+    rest.length >= 0s,
+    tables[table].permitted(rest.level) is none
+  require start.micros() + runs * (job.length.micros() + rest.length.micros()) <= 1 << 60
+  claim succeeds and result
+
+  spec curve = tables[table].curve
+  spec pause = rest.length.micros()
+  planned = rest_needed(tables, job)
+  var monitor = Monitor.new(tables)
+  end = repeat_job(edit monitor, job, rest, runs, start, table, proof_only(Share.nothing()))
+  trips = monitor.trip_time(table) is some(time) and time <= end
+  proof runs_trip_within(
+    curve,
+    Share.nothing(),
+    job.stages,
+    pause,
+    runs,
+    end.micros() - start.micros(),
+  )
+  prove if planned == rest.length {
+    every done in 0..runs {
+      not trips_in(
+        curve,
+        used_after_runs(curve, Share.nothing(), job.stages, pause, Runs { count: done }.count),
+        job.stages,
+      )
+    }
+  }
+
+  proof_only(
+    trips == not are_safe(curve, Share.nothing(), job.stages, pause, runs)
+      and not (trips and planned == rest.length)
+  )
 }

@@ -120,6 +120,27 @@ pub proof fn safe_runs_never_trip(
   }
 }
 
+// Once some runs are over, any trip in them has come.
+pub proof fn runs_trip_within(
+  curve: Curve,
+  start: Share,
+  stages: [Stage],
+  rest: Int,
+  runs: Int,
+  time: Int,
+) {
+  require every stage in stages { stage.length >= 0s }
+  require rest >= 0, time >= runs * (micros_in(stages) + rest)
+  claim runs_trip_by(curve, start, stages, rest, runs, time)
+    == not are_safe(curve, start, stages, rest, runs)
+
+  if runs > 0 {
+    runs_trip_within(curve, start, stages, rest, runs - 1, time)
+    used = used_after_runs(curve, start, stages, rest, runs - 1)
+    trips_within(curve, used, stages, time - (runs - 1) * (micros_in(stages) + rest))
+  }
+}
+
 // After `safe` runs with no trip, the next one trips at `offset`.
 pub proof fn first_run_decides(
   curve: Curve,
