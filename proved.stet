@@ -219,7 +219,6 @@ fn run_job(
 
     spec before = monitor.meters[table]
     _ = monitor.sample(at, stage.level)
-    prove micros_in(job.stages[..done + 1]) <= micros_in(job.stages)
     spec so_far = used_after(curve, used, job.stages[..done])
     proof held(before, monitor.meters[table], curve, so_far, stage.level, at, at + stage.length)
     at += stage.length
@@ -282,7 +281,6 @@ fn repeat_job(
 
   var at = start
   for done in 0..runs {
-    invariant identical(monitor.tables, old monitor.tables) and monitor.now <= at
     invariant at.micros() == start.micros() + done * period
     invariant monitor.meters[table].share_at(curve, at)
       .is_same(used_after_runs(curve, used, job.stages, pause, done))
@@ -344,12 +342,6 @@ pub fn repeats_come_true(
 
   proof waited(monitor.meters[table], monitor.tables[table].curve, used, start, start)
   end = repeat_job(edit monitor, job, none, runs, start, table, proof_only(used))
-  prove every time: Duration {
-    if start <= time <= end {
-      monitor.meters[table].has_tripped(time)
-        == asked.has_tripped_by(time - start, runs, table, job)
-    }
-  }
 
   trip_time = monitor.trip_time(table)
   proof_only(

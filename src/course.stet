@@ -6,7 +6,7 @@ part proofs/course
 
 import ./curve { Curve }
 import ./job { Stage, micros_in }
-import ./share { Share, same_after, same_are_whole_together }
+import ./share { Share, same_after }
 
 // Whether a stay at one level has tripped a table once it has lasted for `elapsed`.
 pub spec fn stay_trips(used: Share, permitted: Duration?, elapsed: Int) -> Bool {

@@ -12,8 +12,8 @@ import ./curve { Curve }
 import ./effect { Effect, Summary, many_runs, moves_evenly, one_run, summary_of }
 import ./job { Job, Stage, longest, micros_in }
 import ./meter { Meter }
-import ./scale { Scale, greater, lesser, stands_for_same, stay_in_parts }
-import ./share { Share, same_is_transitive }
+import ./scale { Scale, greater, lesser, stay_in_parts }
+import ./share { Share }
 import ./usage { Usage }
 
 // A range of waits, which includes both ends.
@@ -40,8 +40,6 @@ pub fn safe_waits(curve: Curve, meter: Meter, now: Duration, job: Job) -> Waits?
   fine = usage.refined(meter.permitted?.micros() else 1)
   scale = Scale.new(curve, fine, job)
   effect = Effect.new(scale, curve, job)
-  proof same_is_transitive(used, usage.share(), fine.share())
-  proof stands_for_same(scale, scale.start.value(), fine.share(), used)
   proof waits_in_parts(scale, curve, job.stages, used, meter.permitted)
   if effect.threshold.is_zero() { return none }
 
@@ -70,7 +68,6 @@ pub fn first_trip(curve: Curve, meter: Meter, now: Duration, job: Job) -> (Durat
 
   usage = meter.usage_at(curve, now)
   scale = Scale.new(curve, usage, job)
-  proof stands_for_same(scale, scale.start.value(), usage.share(), start)
   proof trips_at_once(scale, curve, meter, now)
   if meter.permitted is not none and scale.start.compare(scale.whole) >= 0 { return (0s, 1) }
 

@@ -3,7 +3,7 @@
 import ./course { stay_trips }
 import ./curve { Curve }
 import ./meter { Meter, counts_on }
-import ./share { Share, same_after, same_are_whole_together, same_is_transitive }
+import ./share { Share, same_after, same_are_whole_together }
 
 // A meter that counts on from the right usage has the right usage later, and runs out on time.
 proof fn stays_on_course(
@@ -22,7 +22,6 @@ proof fn stays_on_course(
 
   expected = used.after(elapsed, meter.permitted, curve.recovery)
   same_after(from, used, elapsed, meter.permitted, curve.recovery)
-  same_is_transitive(meter.share_at(curve, time), meter.carried(curve, from, start, time), expected)
   same_are_whole_together(meter.share_at(curve, time), expected)
 }
 
@@ -75,6 +74,4 @@ pub proof fn unrested(meter: Meter, curve: Curve, used: Share, now: Duration) {
   claim meter.share_at(curve, now).is_same(used.after(0, none, curve.recovery))
 
   prove 0 <= used.top <= used.bottom
-
-  same_is_transitive(meter.share_at(curve, now), used, used.after(0, none, curve.recovery))
 }

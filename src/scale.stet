@@ -7,7 +7,7 @@ import big { Integer }
 import ./course { stay_trips }
 import ./curve { Curve, Recovery }
 import ./job { Job, Stage }
-import ./share { Share, same_after, same_are_whole_together, same_is_transitive }
+import ./share { Share, same_after, same_is_transitive }
 import ./usage { Usage }
 
 pub type Scale {
@@ -66,11 +66,8 @@ pub fn Scale.new(curve: Curve, usage: Usage, job: Job) -> Scale {
 
   per = curve.recovery.per.micros()
   var fine = usage.refined(per)
-  proof all_still_divide(usage.denominator.value(), fine.denominator.value())
   for done, stage in job.stages {
-    invariant fine.share().is_same(usage.share())
     invariant divides(curve.recovery.per, fine.denominator.value())
-    invariant keeps_divisors(usage.denominator.value(), fine.denominator.value())
     invariant every earlier in job.stages[..done] {
       divides(curve.permitted(earlier.level), fine.denominator.value())
     }

@@ -14,24 +14,7 @@ pub proof fn same_course(curve: Curve, a: Share, b: Share, stages: [Stage], time
     (x, y) = (used_after(curve, a, before), used_after(curve, b, before))
     permitted = curve.permitted(last.level)
     same_after(x, y, last.length.micros(), permitted, curve.recovery)
-    same_stay(curve, x, y, permitted, min(time - micros_in(before), last.length.micros()))
   }
-}
-
-proof fn same_stay(curve: Curve, a: Share, b: Share, permitted: Duration?, elapsed: Int) {
-  require a.is_same(b)
-  claim stay_trips(a, permitted, elapsed) == stay_trips(b, permitted, elapsed)
-
-  same_after(a, b, elapsed, permitted, curve.recovery)
-  same_are_whole_together(
-    a.after(elapsed, permitted, curve.recovery),
-    b.after(elapsed, permitted, curve.recovery),
-  )
-}
-
-proof fn longer_stay_trips(used: Share, permitted: Duration?, shorter: Int, longer: Int) {
-  require stay_trips(used, permitted, shorter), shorter <= longer
-  claim stay_trips(used, permitted, longer)
 }
 
 // A trip in some stages comes between their start and their end.
@@ -45,11 +28,6 @@ pub proof fn trips_within(curve: Curve, start: Share, stages: [Stage], time: Int
   if stages.last() is some(last) {
     before = stages[..stages.size - 1]
     trips_within(curve, start, before, time)
-    (used, permitted) = (used_after(curve, start, before), curve.permitted(last.level))
-    elapsed = min(time - micros_in(before), last.length.micros())
-    if stay_trips(used, permitted, elapsed) {
-      longer_stay_trips(used, permitted, elapsed, last.length.micros())
-    }
   }
 }
 
@@ -79,19 +57,9 @@ pub proof fn first_stage_decides(
 
   before = stages[..stages.size - 1]
   if first < before.size {
-    prove before[..first] == stages[..first]
     first_stage_decides(curve, start, before, first, offset, time)
   } else {
     trips_within(curve, start, before, time)
-    elapsed = min(time - micros_in(before), stages[first].length.micros())
-    if elapsed >= 0 {
-      prove (elapsed * 1us).micros() == elapsed
-      prove stay_trips(
-        used_after(curve, start, before),
-        curve.permitted(stages[first].level),
-        (elapsed * 1us).micros(),
-      ) == (offset.micros() <= elapsed)
-    }
   }
 }
 
@@ -170,9 +138,5 @@ pub proof fn first_run_decides(
     used = used_after_runs(curve, start, stages, 0, runs - 1)
     elapsed = time.micros() - (runs - 1) * micros_in(stages)
     trips_within(curve, used, stages, elapsed)
-    if runs == safe + 1 and elapsed >= 0 {
-      prove (elapsed * 1us).micros() == elapsed
-      prove trips_by(curve, used, stages, (elapsed * 1us).micros()) == (offset.micros() <= elapsed)
-    }
   }
 }

@@ -69,10 +69,6 @@ proof fn no_run_trips(scale: Scale, curve: Curve, stages: [Stage], start: Share)
       not runs_trip_by(curve, start, stages, 0, runs, time.micros())
     }
   } by {
-    prove every earlier in 0..runs {
-      run.leaves_after(used, 0, Runs { count: earlier }.count) < run.threshold
-    }
-
     runs_are_safe(scale, curve, stages, start, runs)
     safe_runs_never_trip(curve, start, stages, 0, runs, time.micros())
   }
@@ -151,8 +147,6 @@ proof fn this_stage_trips(
       stay_in_parts(scale, curve.recovery, used, share, permitted, time.micros())
     }
   }
-
-  first_stage_decides(curve, start, stages, first, offset, 0)
 }
 
 // If a job repeats safely, no run starts at its threshold.
@@ -167,11 +161,6 @@ proof fn stays_below(scale: Scale, curve: Curve, stages: [Stage], rest: Int, run
 
   if runs > 0 { stays_below(scale, curve, stages, rest, runs - 1) }
   many_runs(scale, curve, stages, 0, Share.nothing(), rest, runs)
-  prove not trips_in(
-    curve,
-    used_after_runs(curve, Share.nothing(), stages, rest, Runs { count: runs }.count),
-    stages,
-  )
 }
 
 spec fn is_enough(run: Summary, rested: Int) -> Bool {
@@ -190,18 +179,14 @@ proof fn rest_is_enough(scale: Scale, curve: Curve, stages: [Stage], rest: Int) 
     prove every runs: Runs {
       not trips_in(curve, used_after_runs(curve, Share.nothing(), stages, rest, runs.count), stages)
     } by {
-      prove every done in 0..=runs.count { run.leaves_after(0, rested, done) < run.threshold } by {
-        if done > 0 { moves_evenly(run, 0, rested, done) }
-      }
-
       many_runs(scale, curve, stages, 0, Share.nothing(), rest, runs.count)
     }
   } else if repeats_safely(curve, stages, rest) {
     // A usage that crept up by even one part in each run would have reached the threshold by then.
     late = run.threshold + 1
     stays_below(scale, curve, stages, rest, late)
+
+    // This gives the start of that run in closed form, which shows the contradiction.
     moves_evenly(run, 0, rested, late)
-    prove run.leaves_after(0, rested, 0) < run.threshold
-    prove run.leaves_after(0, rested, late) < run.threshold
   }
 }
