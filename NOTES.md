@@ -12,8 +12,8 @@ None.
 5. Every trip is reported once, and the earliest comes first.
 6. The check of layers finds every steady level at which a backup would act first, and no others.
 7. Rearming a table keeps the tolerance that it has used, and leaves the other tables alone.
-8. A plan tells the truth. A monitor that's rearmed and then given the planned levels trips just when
-   the plan said, and not at all if it said so.
+8. A plan tells the truth. A monitor that's rearmed and then given the planned levels trips just
+   when the plan said, and not at all if it said so.
 9. A wait or a rest is never longer than needed: any shorter one ends in a trip.
 10. Asking about a job changes nothing in the monitor.
 
@@ -42,4 +42,5 @@ None.
 - The present level holds during a wait, so a table may run out while another recovers.
 - Every table recovers during a rest between runs, whatever its lowest step.
 - A rest has to prevent every trip, even one past the largest Duration.
-- A wait, a rest or a time to a planned trip that's longer than the largest Duration counts as never.
+- A wait, a rest or a time to a planned trip that's longer than the largest Duration counts as
+  never.

@@ -107,7 +107,8 @@ so rest for 18s after each run
 - The answers have no safety margin. A job that starts 1us before its wait is over trips.
 
 The time that a question takes doesn't grow with the wait or the number of runs. With 100 stages at
-unrelated durations and ten tables, each takes about 2 ms.
+unrelated durations and ten tables, each takes about 2 ms. That grows with the square of the number
+of such durations, to about 0.1 s for 1,000 and 15 s for 10,000.
 
 ## What's proved
 - After any run of samples and rearms, a table has used exactly what its levels and rests add up to.
@@ -129,8 +130,19 @@ unrelated durations and ten tables, each takes about 2 ms.
 - `conflicts` covers exactly the steady levels at which a backup's listed duration is too short for
   a primary's, for every pair of layers. Each range quotes the durations that hold throughout it.
 - `Table.new` refuses just the tables that NOTES.md says it does, and keeps what it's given.
-- Given a valid position and margin, `sample`, `rearm`, `replay` and `conflicts` don't panic, short
-  of running out of memory or stack.
+- `Job.new` refuses just the jobs that NOTES.md says it does, and keeps the stages that it's given.
+- After the wait that `wait_needed` gives, no table has tripped or trips in the job. Any shorter
+  wait ends in a trip, and if the answer is none, so does every wait up to the largest Duration.
+- `trips_if_repeated` lists each table that trips within the largest Duration once, with the exact
+  time and run of its first trip and its own outcome, earliest first and ties by table.
+- With the rest that `rest_needed` gives, or a longer one, no table trips in any number of runs. Any
+  shorter rest ends in a trip, however late, and if the answer is none, so does every rest up to the
+  largest Duration.
+- Those three go by the rules of counting as src/course.stet states them, a stage at a time. A real
+  monitor that's rearmed and given the planned levels trips just when those rules say, for as long
+  as its times fit in a Duration. Asking can't change a monitor, since the questions only read it.
+- Given a valid position and margin, `sample`, `rearm`, `replay`, `conflicts` and the three
+  questions don't panic, short of running out of memory or stack.
 
 The proofs are checked with Int outcomes, are about calls that return, and take the claims of the
 `big` library as given.
@@ -138,6 +150,7 @@ The proofs are checked with Int outcomes, are about calls that return, and take 
 **Only tested:** the float that `used` gives, the reason and wording of a refusal, how conflicts are
 ordered, split and printed, and that the fractions don't grow with the number of samples. The
 monitor is also tested against two models. One takes a microsecond at a time, and the other draws
-durations and waits of every size up to 36,000 years.
+durations and waits of every size up to 36,000 years. Plans are also tested against a monitor that
+tries each wait or rest in turn. Their speed is only tested, by test/large_job.stet.
 
 **Checked at run time:** a table's position and a margin's sign. A bad one panics, which is tested.

@@ -1,5 +1,5 @@
 // Applies tables that tolerate small excesses for a long time and large ones briefly, and checks
-// that layered tables act in the intended order.
+// that layered tables act in the intended order. It also plans a job, so that nothing trips.
 //
 // A level is a whole number in a unit of your choice, such as milliamps or percent of a rating.
 
