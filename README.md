@@ -131,7 +131,7 @@ of such durations, to about 0.1 s for 1,000 and 15 s for 10,000.
   a primary's, for every pair of layers. Each range quotes the durations that hold throughout it.
 - `Table.new` refuses just the tables that NOTES.md says it does, and keeps what it's given.
 - `Job.new` refuses just the jobs that NOTES.md says it does, and keeps the stages that it's given.
-- After the wait that `wait_needed` gives, no table has tripped or trips in the job. Any shorter
+- With the wait that `wait_needed` gives, no rearmed table trips in the wait or the job. Any shorter
   wait ends in a trip, and if the answer is none, so does every wait up to the largest Duration.
 - `trips_if_repeated` lists each table that trips within the largest Duration once, with the exact
   time and run of its first trip and its own outcome, earliest first and ties by table.
