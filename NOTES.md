@@ -1,7 +1,10 @@
 # Notes
 
 ## Open questions about the spec
-None.
+- Who reports a trip that a change of table causes at once? That happens if the new table permits
+  the present level for 0s, or overloads a rearmed table that has no tolerance left. The ticket
+  doesn't say, and rule 5 needs it reported. For now the change itself returns the trip, so that
+  it isn't held back until the next sample, and no sample returns it again.
 
 ## Rules that must always hold
 1. Repeating a sample at an unchanged level never alters the trip time.
@@ -16,6 +19,8 @@ None.
    when the plan said, and not at all if it said so.
 9. A wait or a rest is never longer than needed: any shorter one ends in a trip.
 10. Asking about a job changes nothing in the monitor.
+11. Changing a table gives no tolerance back, and leaves the other tables alone.
+12. Changing a table to one just like it alters no answer, then or later.
 
 ## Other rules
 - Steps may be listed in any order. A table is refused if it has no steps, a level twice, a negative
@@ -29,6 +34,13 @@ None.
 - A table stays tripped until it's rearmed, and reports no later overload until then.
 - The tolerance used stops at the whole, so an hour past a trip recovers as fast as a moment.
 - A table that's rearmed at a safe level with no tolerance left doesn't trip until it's overloaded.
+- A change of table takes effect at the latest sample, even one that only repeated the level. The
+  fraction of tolerance used carries over exactly.
+- If a new table permits the present level for 0s, that uses up all that was left, as a sample at
+  such a level does. Changing back doesn't undo it.
+- A tripped table that's changed stays tripped, with the same trip time, and isn't reported again.
+  Whether it can be rearmed goes by the new table.
+- A monitor that's changed before its first sample is as though it had been made with the new table.
 - A backup that acts at the same instant as its primary is no conflict, unless there's a margin.
 - A backup that trips at a level where its primary never does is a conflict.
 - Conflicts are split at each step of either table, and neighbors aren't merged.
@@ -38,6 +50,7 @@ None.
 - Tolerance that runs out at the very instant when a job ends is a trip, and belongs to that run.
 - A monitor's plans are lengths of time from its latest sample, and start from the tolerance used by
   then. A monitor with no sample is fresh and at rest.
+- A plan goes by the tables that the monitor has when it's asked, and supposes that they stay.
 - In a plan, a tripped table counts as rearmed. One that can't be rearmed trips at once, in run 1.
 - The present level holds during a wait, so a table may run out while another recovers.
 - Every table recovers during a rest between runs, whatever its lowest step.
