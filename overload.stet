@@ -68,6 +68,8 @@ pub type Monitor<Outcome: Owned + Copy> {
   pub readonly tables: List<Table<Outcome>>,
   internal readonly meters: List<Meter>,
   internal readonly now: Duration,
+  // The latest sample's level, or none if there hasn't been one.
+  internal readonly level: Int?,
 }
   claim @meters.size == @tables.size
   claim every meter in @meters { meter.since <= @now }
@@ -77,7 +79,8 @@ pub fn Monitor.new(tables: [Table<Outcome>]) -> Monitor<Outcome> {
   claim identical(result.tables, tables) and result.now == beginning
   claim every meter in result.meters { identical(meter, Meter.fresh()) }
 
-  Monitor { tables: copy tables, meters: List.filled(tables.size, Meter.fresh()), now: beginning }
+  meters = List.filled(tables.size, Meter.fresh())
+  Monitor { tables: copy tables, meters, now: beginning, level: none }
 }
 
 // Says that the level is `level` from `at` until the next sample. Times count from any origin that
@@ -142,6 +145,7 @@ pub fn Monitor.sample(edit self, at: Duration, level: Int) -> List<Trip<Outcome>
   }
 
   @now = at
+  @level = level
   trips.sort_by(trip => trip.at)
   trips
 }
@@ -263,6 +267,30 @@ pub fn Monitor.rearm(edit self, table: Size) fails StillOverloaded {
   meter = @meters[table].rearmed(@tables[table].curve, @now)
   if meter.has_tripped(@now) { fail StillOverloaded { table } }
   @meters[table] = meter
+}
+
+// Puts `replacement` in the place of a table, as of the latest sample. The time up to then counts
+// by the old table, and the time from then on by the new one. The fraction of tolerance used
+// carries over exactly, and a table that has tripped stays so until it's rearmed.
+//
+// Returns the trip if the change causes one at once, as a step of 0s at the present level does.
+// `sample` won't return that trip again.
+pub fn Monitor.change_table(
+  edit self,
+  table: Size,
+  take replacement: Table<Outcome>,
+) -> Trip<Outcome>? {
+  require table < @tables.size
+
+  had_tripped = @has_tripped(table)
+  if @level is some(level) {
+    edit meter = @meters[table]
+    meter = meter.rerated(@tables[table].curve, replacement.curve, @now, level)
+  }
+
+  @tables[table] = replacement
+  if had_tripped or not @has_tripped(table) { return none }
+  Trip { at: @now, table, outcome: @tables[table].outcome }
 }
 
 // Returns the shortest wait, from the latest sample, after which a job can run with no trip in the

@@ -1,7 +1,8 @@
 // Follows one table through a changing level.
 //
-// A meter only changes when the level moves to a step with another duration. It then settles the
-// usage so far, and works out when it will trip. So samples in between can't move that time.
+// A meter only changes when the level moves to a step with another duration, or a new table counts
+// it differently. It then settles the usage so far, and works out when it will trip. So samples in
+// between can't move that time.
 
 part proofs/meter
 
@@ -99,11 +100,26 @@ pub fn Meter.observed(take self, curve: Curve, now: Duration, level: Int) -> Met
     return self
   }
 
-  usage = @usage_at(curve, now)
-  trip_time = if @has_tripped(now) { @trip_time } else { forecast(usage, permitted, now) }
-  meter = Meter { permitted, since: now, usage, trip_time }
+  meter = @settled(curve, now, permitted)
   proof counts_anew(meter, curve, @share_at(curve, now))
   meter
+}
+
+// Returns the meter once it has been told that `next` takes the place of `curve` from `now` on.
+// `level` is the one that it was last given.
+pub fn Meter.rerated(take self, curve: Curve, next: Curve, now: Duration, level: Int) -> Meter {
+  permitted = next.permitted(level)
+  if permitted == @permitted and next.recovery == curve.recovery { return self }
+  @settled(curve, now, permitted)
+}
+
+// Counts the time up to `now` by `curve`, and starts a stay that's permitted for `permitted`.
+fn Meter.settled(self, curve: Curve, now: Duration, permitted: Duration?) -> Meter {
+  require if permitted is some(duration) { duration >= 0s }
+
+  usage = @usage_at(curve, now)
+  trip_time = if @has_tripped(now) { @trip_time } else { forecast(usage, permitted, now) }
+  Meter { permitted, since: now, usage, trip_time }
 }
 
 // Returns the meter with its trip forgotten and its usage kept.

@@ -12,7 +12,7 @@ test "a negative margin panics, even with no layers to compare" {
   expect tasks.isolated(() => conflicts(layers, margin)) fails StopReport { reason: :panic, .. }
 }
 
-type Method = used | has_tripped | trip_time | rearm
+type Method = used | has_tripped | trip_time | rearm | change_table
 
 fn call(method: Method, position: Size) {
   var monitor = Monitor.new([table_of([(1, 5s)])])
@@ -21,6 +21,7 @@ fn call(method: Method, position: Size) {
     :has_tripped => _ = monitor.has_tripped(position)
     :trip_time => _ = monitor.trip_time(position)
     :rearm => monitor.rearm(position)
+    :change_table => _ = monitor.change_table(position, table_of([(1, 9s)]))
   }
 }
 

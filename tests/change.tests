@@ -1,0 +1,104 @@
+import overload { Monitor, PlannedTrip, StillOverloaded, Table, Trip }
+import ./helpers { job_of, monitor_after, one_step }
+
+const longest = Duration.from_seconds(Int.max_value())
+
+fn table_a() -> Table<Text> { one_step(200, 10s, 60s, "stop") }
+fn table_b() -> Table<Text> { one_step(200, 20s, 120s, "slow") }
+
+fn trip(outcome: Str, at: Duration, table: Size = 0) -> Trip<Text> { Trip { at, table, outcome } }
+
+test "a longer rating gives only the share of it that's left" {
+  var monitor = monitor_after([table_a()], [(0s, 600), (8s, 600)])
+  expect monitor.change_table(0, table_b()) is none
+  expect monitor.used(0) == 0.8 and monitor.next_trip() == trip("slow", 12s)
+  expect monitor.sample(15s, 0) == [trip("slow", 12s)]
+}
+
+test "a shorter rating brings the trip forward" {
+  var monitor = monitor_after([table_b()], [(0s, 600), (5s, 600)])
+  expect monitor.change_table(0, table_a()) is none
+  expect monitor.used(0) == 0.25 and monitor.next_trip() == trip("stop", 12.5s)
+}
+
+test "a rest counts by the old recovery up to the change, and by the new one after it" {
+  var monitor = monitor_after([table_a()], [(0s, 600), (8s, 0), (20s, 0)])
+  expect monitor.change_table(0, table_b()) is none and monitor.used(0) == 0.6
+  expect monitor.sample(44s, 0) == [] and monitor.used(0) == 0.4
+  expect monitor.wait_needed(job_of([(14s, 600)])) == 12.000001s
+}
+
+test "a tripped table stays tripped, and the new table says whether it can be rearmed" {
+  var monitor = monitor_after([table_a()], [(0s, 600), (10s, 600)])
+  expect monitor.rearm(0) fails StillOverloaded { table: 0 }
+  expect monitor.change_table(0, one_step(700, 10s, 60s)) is none
+  expect monitor.has_tripped(0) and monitor.trip_time(0) == 10s
+  expect monitor.rearm(0) succeeds
+  expect monitor.sample(40s, 600) == [] and monitor.used(0) == 0.5
+}
+
+test "changing one table leaves the other alone" {
+  var monitor = monitor_after([table_a(), table_a()], [(0s, 600), (4s, 600)])
+  expect monitor.change_table(0, table_b()) is none
+  expect monitor.sample(30s, 0) == [trip("stop", 10s, table: 1), trip("slow", 16s)]
+}
+
+test "a monitor with no sample is as though it had been made with the new table" {
+  var monitor = Monitor.new([table_a()])
+  expect monitor.change_table(0, table_b()) is none
+  expect monitor.sample(5s, 600) == [] and monitor.next_trip() == trip("slow", 25s)
+}
+
+test "a monitor with no sample has no level, even for a table that permits none" {
+  var monitor = Monitor.new([table_a()])
+  expect monitor.change_table(0, one_step(Int.min_value(), 0s, 60s)) is none
+  expect not monitor.has_tripped(0) and monitor.used(0) == 0.0
+  expect monitor.sample(-longest, 0) == [trip("stop", -longest)]
+}
+
+test "the new table goes by the latest level, even one that the old table didn't tell apart" {
+  var monitor = monitor_after([table_a()], [(0s, 200), (4s, 600)])
+  expect monitor.sample(3s, 200) fails _
+  expect monitor.change_table(0, one_step(500, 5s, 60s, "cut")) is none
+  expect monitor.next_trip() == trip("cut", 7s)
+}
+
+test "a change to a step of 0s returns its trip, once, and uses all that was left" {
+  var monitor = monitor_after([table_b(), table_a()], [(0s, 600), (4s, 600)])
+  expect monitor.change_table(1, one_step(600, 0s, 60s, "cut")) == trip("cut", 4s, table: 1)
+  expect monitor.trip_time(1) == 4s and monitor.next_trip() == trip("slow", 20s)
+  expect monitor.change_table(1, table_a()) is none and monitor.used(1) == 1.0
+  expect monitor.sample(each(4s, 15s), 600) == []
+}
+
+test "a change that overloads a table with nothing left trips it, if it has been rearmed" {
+  var monitor = monitor_after([table_a()], [(0s, 600), (10s, 100)])
+  is_rearmed = each(true, false)
+  if is_rearmed { monitor.rearm(0) }
+  caused = monitor.change_table(0, one_step(100, 1h, 60s, "cut"))
+  expect caused == if is_rearmed { trip("cut", 10s) } else { none }
+  expect monitor.rearm(0) fails StillOverloaded { table: 0 }
+  expect monitor.sample(2h, 100) == []
+}
+
+test "the fraction carries over exactly, however little time a table has for it" {
+  var monitor = monitor_after([one_step(200, 9s, 60s)], [(0s, 600), (3s, 600)])
+  expect monitor.change_table(0, one_step(200, 1us, 60s)) is none
+  expect monitor.trip_time(0) == 3.000001s
+  expect monitor.change_table(0, one_step(200, 300_000h, 60s)) is none
+  expect monitor.trip_time(0) == 3s + 200_000h
+}
+
+test "a change can put a trip past the largest Duration, and bring it back" {
+  var monitor = monitor_after([table_a()], [(longest - 10s, 600), (longest - 5s, 600)])
+  expect monitor.change_table(0, table_b()) is none and monitor.trip_time(0) is none
+  expect monitor.change_table(0, table_a()) is none and monitor.trip_time(0) == longest
+}
+
+test "a table that differs only in its outcome trips at the same time, with the new outcome" {
+  var monitor = monitor_after([table_a()], [(0s, 600), (8s, 600)])
+  expect monitor.change_table(0, one_step(200, 10s, 60s, "warn")) is none
+  expect monitor.next_trip() == trip("warn", 10s)
+  expect monitor.trips_if_repeated(job_of([(1s, 600)]))
+    == [PlannedTrip<Text> { after: 2s, table: 0, outcome: "warn", run: 2 }]
+}
