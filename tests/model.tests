@@ -25,7 +25,7 @@ fn Plan.build(self, outcome: Str = "stop") -> Table<Text> {
   table_of(rows.reversed(), Recovery { percent: @percent, per: @per * 1us }, outcome)
 }
 
-data Model { plan: Plan, level: Int = -1, used: Int = 0, tripped_at: Int? = none }
+data Model { plan: Plan, outcome: Text, level: Int = -1, used: Int = 0, tripped_at: Int? = none }
 
 fn Model.permitted(self) -> Int? { @plan.rows().last_where(row => row.0 <= @level)?.1 }
 
@@ -33,6 +33,13 @@ fn Model.set_level(edit self, now: Int, level: Int) {
   @level = level
   if @permitted() == 0 { @used = whole }
   if @tripped_at is none and @used == whole and @permitted() is not none { @tripped_at = now }
+}
+
+// The level and what's used stay as they are, and the new table applies to them from `now` on.
+fn Model.change(edit self, now: Int, plan: Plan, outcome: Str) {
+  @plan = plan
+  @outcome = outcome
+  @set_level(now, @level)
 }
 
 // Takes the microsecond that ends at `now`.
@@ -53,20 +60,54 @@ fn Model.trip_time(self, now: Int) -> Duration? {
 
 const outcomes: List<Text> = ["warn", "shed", "stop"]
 
-fn in_order(times: [(Duration, Size)]) -> List<Trip<Text>> {
-  times.sorted().map(((at, table)) => Trip<Text> { at, table, outcome: outcomes[table] })
+fn in_order(times: [(Duration, Size)], models: [Model]) -> List<Trip<Text>> {
+  times.sorted().map(((at, table)) => Trip<Text> { at, table, outcome: models[table].outcome })
 }
 
 type Position = Int where 0 <= it <= 2
 
-// A wait and then a sample, after which a table may be rearmed.
-type Move = (Micros, Level, Position?)
+// A change with no plan is to a table just like the one that's there.
+data Change { table: Position, plan: Plan?, outcome: Position }
+
+fn change_both(edit monitor: Monitor<Text>, edit models: List<Model>, now: Int, change: Change) {
+  edit model = models[change.table]
+  was_armed = model.tripped_at is none
+  if change.plan is some(plan) { model.change(now, plan, outcomes[change.outcome]) }
+
+  caused = monitor.change_table(change.table, model.plan.build(model.outcome))
+  expect caused
+    == if was_armed and model.tripped_at is some(at) {
+      Trip<Text> { at: at * 1us, table: change.table, outcome: model.outcome }
+    } else {
+      none
+    }
+}
+
+fn expect_agreement(monitor: Monitor<Text>, models: [Model], now: Int) {
+  var coming = List<(Duration, Size)>()
+  for index, model in models {
+    expect monitor.used(index) == F64(model.used) / F64(whole)
+    expect monitor.has_tripped(index) == (model.tripped_at is not none)
+    expect monitor.trip_time(index) == model.trip_time(now)
+    if model.tripped_at is none and model.trip_time(now) is some(at) { coming.push((at, index)) }
+  }
+
+  expect monitor.next_trip() == in_order(coming, models).first()
+}
+
+// A wait and then a sample, after which a table may be rearmed. A table may be changed before the
+// wait, and another before the rearm.
+type Move = (Change?, Micros, Level, Change?, Position?)
 
 test "a monitor agrees with the model" (plans: [Plan; 3], moves: List<Move>) {
   var monitor = Monitor.new(List.filled_by(3, index => plans[index].build(outcomes[index])))
-  var models = plans.map(plan => Model { plan }), now = -5
+  var models = List.filled_by(3, index => Model { plan: plans[index], outcome: outcomes[index] })
+  var now = -5
 
-  for (wait, level, to_rearm) in moves {
+  for (early_change, wait, level, late_change, to_rearm) in moves {
+    if early_change is some(change) { change_both(edit monitor, edit models, now, change) }
+    expect_agreement(monitor, models, now)
+
     was_armed = models.map(model => model.tripped_at is none)
     for edit model in models {
       for tick in 1..=wait { model.tick(now + tick) }
@@ -79,8 +120,9 @@ test "a monitor agrees with the model" (plans: [Plan; 3], moves: List<Move>) {
       if was_armed[index] and model.tripped_at is some(at) { expected.push((at * 1us, index)) }
     }
 
-    expect monitor.sample(now * 1us, level) == in_order(expected)
+    expect monitor.sample(now * 1us, level) == in_order(expected, models)
 
+    if late_change is some(change) { change_both(edit monitor, edit models, now, change) }
     if to_rearm is some(index) {
       if models[index].used == whole and models[index].permitted() is not none {
         expect monitor.rearm(index) fails refusal and refusal == StillOverloaded { table: index }
@@ -90,15 +132,7 @@ test "a monitor agrees with the model" (plans: [Plan; 3], moves: List<Move>) {
       }
     }
 
-    var coming = List<(Duration, Size)>()
-    for index, model in models {
-      expect monitor.used(index) == F64(model.used) / F64(whole)
-      expect monitor.has_tripped(index) == (model.tripped_at is not none)
-      expect monitor.trip_time(index) == model.trip_time(now)
-      if model.tripped_at is none and model.trip_time(now) is some(at) { coming.push((at, index)) }
-    }
-
-    expect monitor.next_trip() == in_order(coming).first()
+    expect_agreement(monitor, models, now)
   }
 }
 

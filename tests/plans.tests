@@ -100,23 +100,40 @@ fn first_that_works(works: fn(Duration) -> Bool) -> Duration? {
   none
 }
 
+fn Bench.first_wait(self, job: Job) -> Duration? {
+  first_that_works(wait => {
+    var trial = copy self
+    trial.rearm()
+    trial.hold(@level, wait)
+    trial.run(job)
+    trial.trips.is_empty()
+  })
+}
+
 test "the wait is the first that gets a rearmed monitor through the job" {
   // It takes more cases to find one where a table runs out just as another has recovered.
   var rng = random.new(u64(each(0..10 * seeds)))
   (bench, job) = (draw_bench(edit rng), draw_job(edit rng))
-  expect bench.monitor.wait_needed(job) == first_that_works(wait => {
-    var trial = copy bench
-    trial.rearm()
-    trial.hold(bench.level, wait)
-    trial.run(job)
-    trial.trips.is_empty()
-  })
+  expect bench.monitor.wait_needed(job) == bench.first_wait(job)
 }
 
 test "the planned trips are those of a rearmed monitor that repeats the job" {
   var rng = random.new(u64(each(0..seeds)))
   var bench = draw_bench(edit rng)
   job = draw_job(edit rng)
+  planned = bench.monitor.trips_if_repeated(job)
+  bench.rearm()
+  expect planned == bench.repeat(job, none)
+}
+
+test "plans go by a table that has just been changed" {
+  var rng = random.new(u64(each(0..seeds)))
+  var bench = draw_bench(edit rng)
+  table = rng.below(bench.monitor.tables.size)
+  _ = bench.monitor.change_table(table, draw_tables(edit rng)[0])
+
+  job = draw_job(edit rng)
+  expect bench.monitor.wait_needed(job) == bench.first_wait(job)
   planned = bench.monitor.trips_if_repeated(job)
   bench.rearm()
   expect planned == bench.repeat(job, none)

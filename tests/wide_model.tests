@@ -2,7 +2,7 @@
 // 36,000 years. It counts tolerance in parts that all of its durations divide, however many that
 // takes, and finds a trip by searching for the first microsecond with none left.
 import big { Integer }
-import overload { Monitor, Recovery, StillOverloaded }
+import overload { Monitor, Recovery, StillOverloaded, Table }
 import ./helpers { table_of }
 
 const last_micro = 1 << 60
@@ -78,6 +78,16 @@ fn Model.wait_until(edit self, time: Int) {
   @now = time
 }
 
+// Cuts the tolerance into parts that suit both tables, so that what's used carries over exactly.
+fn Model.change(edit self, durations: [Int], recovery: Recovery) {
+  next = Model.new(durations, recovery, @now)
+  @durations = next.durations
+  @regained_per_micro = next.regained_per_micro.mul(@whole)
+  @used = @used.mul(next.whole)
+  @whole = @whole.mul(next.whole)
+  @wait_until(@now)
+}
+
 type Nudge = Int where -1 <= it <= 1
 
 // A wait of any size seldom ends partway to a trip, so the other kinds are measured by the table.
@@ -96,20 +106,30 @@ fn Model.end_of(self, wait: Wait) -> Int {
   @now + micros.clamp(0, last_micro - @now)
 }
 
-data Move { wait: Wait, level: Level, rearms: Bool }
+data Move { wait: Wait, level: Level, change: Plan?, rearms: Bool }
 data Plan { durations: [Amount; 3], has_instant_step: Bool, percent: Amount?, per: Amount }
+
+fn Plan.micros(self) -> List<Int> {
+  var micros = @durations.map(amount => amount.value()).sorted().reversed()
+  if @has_instant_step { micros[2] = 0 }
+  micros
+}
+
+fn Plan.recovery(self) -> Recovery {
+  Recovery { percent: @percent?.value() else 0, per: max(@per.value(), 1) * 1us }
+}
+
+fn Plan.build(self) -> Table<Text> {
+  table_of(List.filled_by(3, index => (index + 1, @micros()[index] * 1us)), @recovery())
+}
 
 test "a monitor agrees with the model at every scale" (
   plan: Plan,
   start: Duration,
   moves: List<Move>,
 ) {
-  var durations = plan.durations.map(amount => amount.value()).sorted().reversed()
-  if plan.has_instant_step { durations[2] = 0 }
-  recovery = Recovery { percent: plan.percent?.value() else 0, per: max(plan.per.value(), 1) * 1us }
-  rows = List.filled_by(3, index => (index + 1, durations[index] * 1us))
-  var monitor = Monitor.new([table_of(rows, recovery)])
-  var model = Model.new(durations, recovery, start.micros())
+  var monitor = Monitor.new([plan.build()])
+  var model = Model.new(plan.micros(), plan.recovery(), start.micros())
 
   for move in moves {
     was_armed = model.tripped_at is none
@@ -120,6 +140,13 @@ test "a monitor agrees with the model at every scale" (
 
     trips = monitor.sample(now * 1us, move.level)
     expect trips.first()?.at.micros() == if was_armed { model.tripped_at } else { none }
+
+    if move.change is some(next) {
+      is_armed = model.tripped_at is none
+      model.change(next.micros(), next.recovery())
+      caused = monitor.change_table(0, next.build())
+      expect caused?.at.micros() == if is_armed { model.tripped_at } else { none }
+    }
 
     if move.rearms and model.is_exhausted_at(now) {
       expect monitor.rearm(0) fails StillOverloaded { table: 0 }
