@@ -11,7 +11,7 @@ import ./src/course { gets_through, repeats_safely, repeats_trip_by }
 import ./src/curve { Curve, is_valid_table }
 import ./src/history { follows, follows_sample, has_run_out }
 import ./src/job { longest }
-import ./src/meter { Meter, beginning }
+import ./src/meter { Meter, beginning, starts_from }
 import ./src/share { Share }
 import ./src/order { conflicts_between, is_out_of_order, is_true_conflict }
 import ./src/plan { first_trip, least_rest, safe_waits }
@@ -73,10 +73,16 @@ pub type Monitor<Outcome: Owned + Copy> {
 }
   claim @meters.size == @tables.size
   claim every meter in @meters { meter.since <= @now }
+  // Each meter is on its own table's step for the latest level.
+  claim if @level is some(level) {
+    every index, meter in @meters { meter.permitted == @tables[index].permitted(level) }
+  } else {
+    @now == beginning and every meter in @meters { identical(meter, Meter.fresh()) }
+  }
 
 // Every table starts fresh, and uses nothing before the first sample.
 pub fn Monitor.new(tables: [Table<Outcome>]) -> Monitor<Outcome> {
-  claim identical(result.tables, tables) and result.now == beginning
+  claim identical(result.tables, tables) and result.now == beginning and result.level is none
   claim every meter in result.meters { identical(meter, Meter.fresh()) }
 
   meters = List.filled(tables.size, Meter.fresh())
@@ -95,7 +101,7 @@ pub fn Monitor.sample(edit self, at: Duration, level: Int) -> List<Trip<Outcome>
   claim if fails { identical(self, old self) }
   claim identical(@tables, old @tables)
   claim if succeeds {
-    @now == at and every index, table in @tables {
+    @now == at and @level == level and every index, table in @tables {
       (old @meters[index]).observed(table.curve, at, level) returns _
         and identical(@meters[index], (old @meters[index]).observed(table.curve, at, level))
     }
@@ -259,7 +265,7 @@ pub fn Monitor.rearm(edit self, table: Size) fails StillOverloaded {
   }
 
   // No tolerance is given back or taken away, and no other table is touched.
-  claim identical(@tables, old @tables) and @now == old @now
+  claim identical(@tables, old @tables) and @now == old @now and @level == old @level
   claim @share_used(table).is_same((old self).share_used(table))
   claim every other, meter in @meters { other == table or identical(meter, old @meters[other]) }
 
@@ -281,11 +287,52 @@ pub fn Monitor.change_table(
   take replacement: Table<Outcome>,
 ) -> Trip<Outcome>? {
   require table < @tables.size
+  spec before = old self
+  spec curve = before.tables[table].curve
+
+  claim never panics except ["deep recursion"]
+  claim @tables.size == before.tables.size and identical(@tables[table], replacement)
+  claim @now == before.now and @level == before.level
+  claim if @level is some(level) {
+    before.meters[table].rerated(curve, replacement.curve, @now, level) returns _
+      and identical(
+        @meters[table],
+        before.meters[table].rerated(curve, replacement.curve, @now, level),
+      )
+  }
+
+  // The fraction used carries over exactly, and only a step of 0s then uses more at once.
+  claim if @level is some(level) and replacement.permitted(level) == 0s {
+    @share_used(table).is_whole()
+  } else {
+    @share_used(table).is_same(before.share_used(table))
+  }
+
+  // No tolerance is given back, and no other table is touched.
+  claim @share_used(table).is_at_least(before.share_used(table))
+  claim every other in 0..@tables.size {
+    other == table
+      or identical(@tables[other], before.tables[other])
+        and identical(@meters[other], before.meters[other])
+  }
+
+  // A table just like the old one leaves the whole monitor as it was, so no answer can differ.
+  claim if identical(replacement, before.tables[table]) {
+    result is none and identical(self, before)
+  }
+
+  // A trip that has happened stands, and a new one is returned.
+  claim if before.has_tripped(table) { @trip_time(table) == before.trip_time(table) }
+  claim (result is not none) == newly_tripped(table, before, self)
+  claim if result is some(trip) {
+    trip.table == table and trip.at == @now and is_new_trip(trip, before, self)
+  }
 
   had_tripped = @has_tripped(table)
   if @level is some(level) {
     edit meter = @meters[table]
     meter = meter.rerated(@tables[table].curve, replacement.curve, @now, level)
+    proof starts_from(meter, replacement.curve, @now, before.share_used(table))
   }
 
   @tables[table] = replacement

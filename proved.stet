@@ -86,6 +86,22 @@ pub fn nothing_earns_extra_time(
   )
 }
 
+// A monitor that's changed before its first sample is the same as one made with the new table.
+pub fn early_change_is_like_new(
+  take monitor: Monitor<Int>,
+  table: Size,
+  replacement: Table<Int>,
+) -> ProofOnly<Bool> {
+  require table < monitor.tables.size, monitor.level is none
+  claim result
+
+  var tables = copy monitor.tables
+  tables[table] = replacement
+  made = Monitor.new(tables)
+  caused = monitor.change_table(table, replacement)
+  proof_only(caused is none and identical(monitor, made))
+}
+
 pub type Call = sample(Sample) | rearm(Size)
 
 // After any calls on a new monitor, a table has used what its samples add up to, and trips at the

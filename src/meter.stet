@@ -108,9 +108,26 @@ pub fn Meter.observed(take self, curve: Curve, now: Duration, level: Int) -> Met
 // Returns the meter once it has been told that `next` takes the place of `curve` from `now` on.
 // `level` is the one that it was last given.
 pub fn Meter.rerated(take self, curve: Curve, next: Curve, now: Duration, level: Int) -> Meter {
+  claim result.permitted == next.permitted(level)
+  claim if @since <= now { result.counts_from(next, now, @share_at(curve, now)) }
+
+  // What has happened by now stands, and the new curve decides the rest.
+  claim if @since <= now {
+    every time: Duration {
+      result.has_tripped(time)
+        == (@has_tripped(min(time, now)) or now <= time and result.is_exhausted_at(time))
+    }
+  }
+
   permitted = next.permitted(level)
-  if permitted == @permitted and next.recovery == curve.recovery { return self }
-  @settled(curve, now, permitted)
+  if permitted == @permitted and next.recovery == curve.recovery {
+    proof if @since <= now { counts_on(self, next, now) }
+    return self
+  }
+
+  meter = @settled(curve, now, permitted)
+  proof counts_anew(meter, next, @share_at(curve, now))
+  meter
 }
 
 // Counts the time up to `now` by `curve`, and starts a stay that's permitted for `permitted`.

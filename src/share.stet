@@ -13,6 +13,10 @@ pub spec fn Share.is_whole(self) -> Bool { @top == @bottom }
 
 pub spec fn Share.is_same(self, other: Share) -> Bool { @top * other.bottom == other.top * @bottom }
 
+pub spec fn Share.is_at_least(self, other: Share) -> Bool {
+  @top * other.bottom >= other.top * @bottom
+}
+
 // Adds `top / bottom`, and stops at nothing and at the whole.
 pub spec fn Share.plus(self, top: Int, bottom: Int) -> Share {
   require bottom > 0

@@ -29,6 +29,18 @@ proof fn counts_anew(meter: Meter, curve: Curve, used: Share) {
   }
 }
 
+// No time has passed yet at `now`, so only a step of 0s has used any more by then.
+pub proof fn starts_from(meter: Meter, curve: Curve, now: Duration, used: Share) {
+  require meter.counts_from(curve, now, used), 0 <= used.top <= used.bottom
+
+  spec share = meter.share_at(curve, now)
+  claim if meter.permitted == 0s { share.is_whole() } else { share.is_same(used) }
+  claim share.is_at_least(used)
+
+  carried = meter.carried(curve, used, now, now)
+  if meter.permitted != 0s { same_is_transitive(share, carried, used) }
+}
+
 // Settling the usage partway through a stay changes nothing that comes after.
 proof fn counts_alike(before: Meter, after: Meter, curve: Curve) {
   require before.since <= after.since, before.permitted == after.permitted
