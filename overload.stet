@@ -9,7 +9,7 @@ must only panic explicitly
 
 import ./src/course { gets_through, repeats_safely, repeats_trip_by }
 import ./src/curve { Curve, is_valid_table }
-import ./src/history { follows, follows_sample, has_run_out }
+import ./src/history { Spell, follows, follows_sample, has_run_out, spells_of }
 import ./src/job { longest }
 import ./src/meter { Meter, beginning, starts_from }
 import ./src/share { Share }
@@ -485,12 +485,9 @@ pub fn replay<Outcome: Owned + Copy>(
   // There's one trip for each table that runs out by the last sample, and it says just when.
   claim if succeeds {
     every index, table in tables {
+      spells = spells_of(table.curve, samples)
       result.count(trip => trip.table == index)
-        == if samples.last() is some(last) and has_run_out(table.curve, samples, 0, last.at) {
-          1
-        } else {
-          0
-        }
+        == if samples.last() is some(last) and has_run_out(spells, 0, last.at) { 1 } else { 0 }
     }
   }
 
@@ -509,7 +506,7 @@ pub fn replay<Outcome: Owned + Copy>(
     invariant monitor.now == if done == 0 { beginning } else { samples[done - 1].at }
     invariant every i in 1..done { samples[i - 1].at <= samples[i].at }
     invariant every index, table in tables {
-      follows(monitor.meters[index], table.curve, samples[..done], 0)
+      follows(monitor.meters[index], table.curve, spells_of(table.curve, samples[..done]), 0)
     }
 
     invariant every index in 0..tables.size {
@@ -528,16 +525,12 @@ pub fn replay<Outcome: Owned + Copy>(
     trips.append(monitor.sample(sample.at, sample.level))
     prove samples[..done + 1] == samples[..done] + [sample]
     prove every index, table in tables {
-      follows(monitor.meters[index], table.curve, samples[..done + 1], 0)
+      follows(monitor.meters[index], table.curve, spells_of(table.curve, samples[..done + 1]), 0)
     } by {
-      follows_sample(
-        before.meters[index],
-        monitor.meters[index],
-        table.curve,
-        samples[..done],
-        0,
-        sample,
-      )
+      spells = spells_of(table.curve, samples[..done])
+      next = Spell { at: sample.at, level: sample.level, curve: table.curve }
+      prove identical(spells_of(table.curve, samples[..done + 1]), spells + [next])
+      follows_sample(before.meters[index], monitor.meters[index], spells, 0, next)
     }
   }
 
@@ -555,7 +548,7 @@ spec fn is_true_trip<Outcome: Owned + Copy>(
   trip.table < tables.size
     and identical(trip.outcome, tables[trip.table].outcome)
     and every time: Duration {
-      has_run_out(tables[trip.table].curve, samples, 0, time) == (trip.at <= time)
+      has_run_out(spells_of(tables[trip.table].curve, samples), 0, time) == (trip.at <= time)
     }
 }
 

@@ -5,7 +5,9 @@ import ./src/course {
   Runs, are_safe, runs_trip_by, runs_trip_within, trips_by, trips_in, trips_within, used_after,
   used_after_runs,
 }
-import ./src/history { Sample, follows, follows_rearm, follows_sample, has_run_out, used_at }
+import ./src/history {
+  Sample, Spell, follows, follows_change, follows_rearm, follows_sample, has_run_out, used_at,
+}
 import ./src/job { micros_in }
 import ./src/meter { beginning, is_by }
 import ./src/playback { held, unrested, waited }
@@ -102,10 +104,11 @@ pub fn early_change_is_like_new(
   proof_only(caused is none and identical(monitor, made))
 }
 
-pub type Call = sample(Sample) | rearm(Size)
+pub type Call = sample(Sample) | rearm(Size) | change(Size, Table<Int>)
 
-// After any calls on a new monitor, a table has used what its samples add up to, and trips at the
-// first microsecond when an overload has left it nothing, since it was last rearmed.
+// After any calls on a new monitor, a table has used what its samples add up to, each stretch of
+// time by the table that was in place then. It trips at the first microsecond when an overload has
+// left it nothing, since it was last rearmed.
 pub fn changing_level_trips_on_time(
   tables: [Table<Int>],
   table: Size,
@@ -113,44 +116,47 @@ pub fn changing_level_trips_on_time(
 ) -> ProofOnly<Bool> {
   require table < tables.size
   require every call in calls { call is not :rearm(position) or position < tables.size }
+  require every call in calls { call is not :change(position, _) or position < tables.size }
   claim result
 
-  spec curve = tables[table].curve
-  var monitor = Monitor.new(tables), samples = List<Sample>(), armed = 0
+  spec var curve = tables[table].curve
+  spec var spells: [Spell] = []
+  spec var armed = 0
+  var monitor = Monitor.new(tables)
   for call in calls {
-    invariant monitor.now == (samples.last()?.at else beginning)
+    invariant monitor.tables.size == tables.size and identical(monitor.tables[table].curve, curve)
+    invariant monitor.now == (spells.last()?.at else beginning)
+    invariant monitor.level == spells.last()?.level and armed <= spells.size
 
     // The law follows from this, and each lemma below keeps it true through one kind of call.
-    invariant follows(monitor.meters[table], curve, samples, armed)
+    invariant follows(monitor.meters[table], curve, spells, armed)
 
-    spec before = monitor
+    spec before = monitor.meters[table]
     match call {
       :sample(sample) => {
         _ = monitor.sample(sample.at, sample.level) catch _ { continue }
-        proof follows_sample(
-          before.meters[table],
-          monitor.meters[table],
-          curve,
-          samples,
-          armed,
-          sample,
-        )
-        samples.push(sample)
+        spec next = Spell { at: sample.at, level: sample.level, curve }
+        proof follows_sample(before, monitor.meters[table], spells, armed, next)
+        spec spells = spells + [next]
       }
       :rearm(position) => {
         had_tripped = monitor.has_tripped(table)
         monitor.rearm(position) catch _ { continue }
         if position == table and had_tripped {
-          proof follows_rearm(
-            before.meters[table],
-            monitor.meters[table],
-            curve,
-            samples,
-            armed,
-            monitor.now,
-          )
-          armed = samples.size - 1
+          proof follows_rearm(before, monitor.meters[table], curve, spells, armed, monitor.now)
+          spec armed = spells.size - 1
         }
+      }
+      :change(position, replacement) => {
+        _ = monitor.change_table(position, replacement)
+        if position != table { continue }
+        if monitor.level is some(level) {
+          spec next = Spell { at: monitor.now, level, curve: replacement.curve }
+          proof follows_change(before, monitor.meters[table], curve, spells, armed, next)
+          spec spells = spells + [next]
+        }
+
+        spec curve = replacement.curve
       }
     }
   }
@@ -159,11 +165,11 @@ pub fn changing_level_trips_on_time(
   has_tripped = monitor.has_tripped(table)
   proof_only(
     (every time: Duration {
-      (trip_time is some(at) and at <= time) == has_run_out(curve, samples, armed, time)
+      (trip_time is some(at) and at <= time) == has_run_out(spells, armed, time)
     })
-      and if samples.last() is some(last) {
-        has_tripped == has_run_out(curve, samples, armed, last.at)
-          and monitor.share_used(table).is_same(used_at(curve, samples, last.at))
+      and if spells.last() is some(last) {
+        has_tripped == has_run_out(spells, armed, last.at)
+          and monitor.share_used(table).is_same(used_at(spells, last.at))
       }
   )
 }

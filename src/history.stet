@@ -1,4 +1,5 @@
-// What the spec says of one table after a whole run of samples, and why a meter agrees with it.
+// What the spec says of one table after a whole run of samples and changes, and why a meter agrees
+// with it.
 
 part proofs/history
 
@@ -8,38 +9,44 @@ import ./share { Share, same_after, same_are_whole_together, same_is_transitive 
 
 pub data Sample { at: Duration, level: Int }
 
-// What's used at `time`, if the last sample's level holds until then.
-pub spec fn used_at(curve: Curve, samples: [Sample], time: Duration) -> Share {
-  last = samples.last() else return Share.nothing()
-  used_at(curve, samples[..samples.size - 1], last.at)
-    .after(time.micros() - last.at.micros(), curve.permitted(last.level), curve.recovery)
+// From `at` until the next spell, the level is `level` and counts by `curve`. Each sample begins a
+// spell, and so does each change of table, with the time and level of the one before.
+pub data Spell { at: Duration, level: Int, curve: Curve }
+
+pub spec fn Spell.permitted(self) -> Duration? { @curve.permitted(@level) }
+
+// The spells of a table that's never changed.
+pub spec fn spells_of(curve: Curve, samples: [Sample]) -> [Spell] {
+  samples.map(sample => Spell { at: sample.at, level: sample.level, curve })
+}
+
+// What's used at `time`, if the last spell holds until then.
+pub spec fn used_at(spells: [Spell], time: Duration) -> Share {
+  last = spells.last() else return Share.nothing()
+  used_at(spells[..spells.size - 1], last.at)
+    .after(time.micros() - last.at.micros(), last.permitted(), last.curve.recovery)
 }
 
 // Whether there has been an instant, up to `time`, when the table was overloaded and had used all
-// of its tolerance. Only the samples from position `armed` on count, since a rearm forgets the
+// of its tolerance. Only the spells from position `armed` on count, since a rearm forgets the
 // others.
-pub spec fn has_run_out(curve: Curve, samples: [Sample], armed: Int, time: Duration) -> Bool {
-  last = samples.last() else return false
-  armed < samples.size
-    and (has_run_out(curve, samples[..samples.size - 1], armed, min(time, last.at))
-      or last.at <= time
-        and curve.permitted(last.level) is not none
-        and used_at(curve, samples, time).is_whole())
+pub spec fn has_run_out(spells: [Spell], armed: Int, time: Duration) -> Bool {
+  last = spells.last() else return false
+  armed < spells.size
+    and (has_run_out(spells[..spells.size - 1], armed, min(time, last.at))
+      or last.at <= time and last.permitted() is not none and used_at(spells, time).is_whole())
 }
 
-// The meter has the usage and the trip time that these samples call for.
-pub spec fn follows(meter: Meter, curve: Curve, samples: [Sample], armed: Int) -> Bool {
+// The meter, which now counts by `curve`, has the usage and trip time that these spells call for.
+pub spec fn follows(meter: Meter, curve: Curve, spells: [Spell], armed: Int) -> Bool {
   opaque
 
-  last = samples.last() else return identical(meter, Meter.fresh())
+  last = spells.last() else return identical(meter, Meter.fresh())
   meter.since <= last.at
-    and meter.permitted == curve.permitted(last.level)
+    and identical(last.curve, curve)
+    and meter.permitted == last.permitted()
     and (every time: Duration {
-      if last.at <= time {
-        meter.share_at(curve, time).is_same(used_at(curve, samples, time))
-      }
+      if last.at <= time { meter.share_at(curve, time).is_same(used_at(spells, time)) }
     })
-    and every time: Duration {
-      meter.has_tripped(time) == has_run_out(curve, samples, armed, time)
-    }
+    and every time: Duration { meter.has_tripped(time) == has_run_out(spells, armed, time) }
 }

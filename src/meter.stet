@@ -69,6 +69,14 @@ pub spec fn Meter.is_exhausted_at(self, time: Duration) -> Bool {
   is_exhausted(@usage, @permitted, @since, time)
 }
 
+// What had happened to `before` by `now` stands, and this meter's own stay decides the rest.
+pub spec fn Meter.trips_on_from(self, before: Meter, now: Duration) -> Bool {
+  every time: Duration {
+    @has_tripped(time)
+      == (before.has_tripped(min(time, now)) or now <= time and @is_exhausted_at(time))
+  }
+}
+
 pub fn Meter.usage_at(self, curve: Curve, now: Duration) -> Usage {
   claim result.share().is_same(@share_at(curve, now))
 
@@ -85,14 +93,7 @@ pub fn Meter.usage_at(self, curve: Curve, now: Duration) -> Usage {
 pub fn Meter.observed(take self, curve: Curve, now: Duration, level: Int) -> Meter {
   claim result.permitted == curve.permitted(level)
   claim if @since <= now { result.counts_from(curve, now, @share_at(curve, now)) }
-
-  // What has happened by now stands, and the new level decides the rest.
-  claim if @since <= now {
-    every time: Duration {
-      result.has_tripped(time)
-        == (@has_tripped(min(time, now)) or now <= time and result.is_exhausted_at(time))
-    }
-  }
+  claim if @since <= now { result.trips_on_from(self, now) }
 
   permitted = curve.permitted(level)
   if permitted == @permitted {
@@ -110,14 +111,7 @@ pub fn Meter.observed(take self, curve: Curve, now: Duration, level: Int) -> Met
 pub fn Meter.rerated(take self, curve: Curve, next: Curve, now: Duration, level: Int) -> Meter {
   claim result.permitted == next.permitted(level)
   claim if @since <= now { result.counts_from(next, now, @share_at(curve, now)) }
-
-  // What has happened by now stands, and the new curve decides the rest.
-  claim if @since <= now {
-    every time: Duration {
-      result.has_tripped(time)
-        == (@has_tripped(min(time, now)) or now <= time and result.is_exhausted_at(time))
-    }
-  }
+  claim if @since <= now { result.trips_on_from(self, now) }
 
   permitted = next.permitted(level)
   if permitted == @permitted and next.recovery == curve.recovery {
