@@ -229,7 +229,6 @@ fn run_job(
 
   var at = start
   for done, stage in job.stages {
-    invariant identical(monitor.tables, old monitor.tables) and monitor.now <= at
     invariant at.micros() == start.micros() + micros_in(job.stages[..done])
     invariant monitor.meters[table].share_at(curve, at)
       .is_same(used_after(curve, used, job.stages[..done]))

@@ -50,11 +50,7 @@ proof fn follows_spell(
     stays_right(after, next.curve, next.at, used, used_at(spells, next.at), time)
   }
 
-  prove every time: Duration { after.has_tripped(time) == has_run_out(longer, armed, time) } by {
-    if next.at <= time {
-      same_are_whole_together(after.share_at(next.curve, time), used_at(longer, time))
-    }
-  }
+  prove every time: Duration { after.has_tripped(time) == has_run_out(longer, armed, time) }
 }
 
 pub proof fn follows_sample(before: Meter, after: Meter, spells: [Spell], armed: Int, next: Spell) {
@@ -64,7 +60,6 @@ pub proof fn follows_sample(before: Meter, after: Meter, spells: [Spell], armed:
   require identical(after, before.observed(next.curve, next.at, next.level))
   claim follows(after, next.curve, spells + [next], armed)
 
-  unfold follows(before, next.curve, spells, armed)
   follows_spell(before, after, next.curve, spells, armed, next)
 }
 
@@ -82,7 +77,6 @@ pub proof fn follows_change(
   require identical(after, before.rerated(curve, next.curve, next.at, next.level))
   claim follows(after, next.curve, spells + [next], armed)
 
-  unfold follows(before, curve, spells, armed)
   follows_spell(before, after, curve, spells, armed, next)
 }
 

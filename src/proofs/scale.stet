@@ -37,7 +37,6 @@ pub proof fn stay_in_parts(
 
   exact = Share { top: used, bottom: whole }
   change = scale.parts(permitted, micros)
-  unfold scale.parts(permitted, micros)
   if permitted is some(limit) {
     if limit > 0s { plus_in_parts(used, whole, change, micros, limit.micros()) }
   } else {
