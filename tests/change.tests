@@ -1,5 +1,5 @@
 import overload { Monitor, PlannedTrip, StillOverloaded, Table, Trip }
-import ./helpers { job_of, monitor_after, one_step }
+import ./helpers { job_of, monitor_after, one_step, table_of }
 
 const longest = Duration.from_seconds(Int.max_value())
 
@@ -93,6 +93,14 @@ test "a change can put a trip past the largest Duration, and bring it back" {
   var monitor = monitor_after([table_a()], [(longest - 10s, 600), (longest - 5s, 600)])
   expect monitor.change_table(0, table_b()) is none and monitor.trip_time(0) is none
   expect monitor.change_table(0, table_a()) is none and monitor.trip_time(0) == longest
+}
+
+test "the same steps in another order leave a monitor as it was" {
+  rows = [(110, 9s), (150, 7s), (600, 0s)]
+  plain = monitor_after([table_of(rows)], [(0s, 110), (3s, each(0, 110, 150, 600)), (4s, 150)])
+  var changed = copy plain
+  expect changed.change_table(0, table_of(rows.reversed())) is none
+  expect changed == plain
 }
 
 test "a table that differs only in its outcome trips at the same time, with the new outcome" {
