@@ -34,11 +34,11 @@
 - A table stays tripped until it's rearmed, and reports no later overload until then.
 - The tolerance used stops at the whole, so an hour past a trip recovers as fast as a moment.
 - A table that's rearmed at a safe level with no tolerance left doesn't trip until it's overloaded.
-- A change of table takes effect at the latest sample, even one that only repeated the level. The
-  fraction of tolerance used carries over exactly.
+- A change of table takes effect at the latest sample, even one that only repeated the level. So a
+  repeat before a change moves the change, and rule 1 is about tables that stay as they are.
 - If a new table permits the present level for 0s, that uses up all that was left, as a sample at
   such a level does. Changing back doesn't undo it.
-- A tripped table that's changed stays tripped, with the same trip time, and isn't reported again.
+- A tripped table that's changed keeps its trip time, and isn't reported again with the new outcome.
   Whether it can be rearmed goes by the new table.
 - A monitor that's changed before its first sample is as though it had been made with the new table.
 - A backup that acts at the same instant as its primary is no conflict, unless there's a margin.

@@ -49,6 +49,7 @@ demo/main.stet is a longer example, with recovery and forecasts.
 | `monitor.used(table)` | Gives the fraction of tolerance used, from 0 to 1. |
 | `monitor.has_tripped(table)`, `monitor.trip_time(table)` | Say whether it has tripped, and when it did or will. |
 | `monitor.rearm(table)` | Lets it trip again, keeping what it has used. Fails with `StillOverloaded` if it would trip at once. |
+| `monitor.change_table(table, replacement)` | Puts another table in its place. **It takes effect at the time of the latest sample,** so take a sample first. Returns the trip if the change causes one at once. |
 | `replay(tables, samples)` | Returns each table's first trip in a recording, up to its last sample. It never rearms. |
 | `conflicts(layers, margin = 0s)` | Lists the ranges of steady levels at which a later table acts before an earlier one, or less than `margin` after it. **Pass a margin, even `1us`, to catch ties.** |
 
@@ -59,6 +60,39 @@ ask what trips if a job repeats.
 A monitor keeps no history. With ten steps, a sample takes about 20 ns for each table, or under a
 microsecond if it moves to another step. That grows with the number of unrelated durations visited,
 to about 5 µs for 1,000 steps and 40 µs for 10,000.
+
+## Changing a table
+Ratings change in service. Any table can take the place of any other, with its own steps, recovery
+and outcome. The time up to the latest sample counts by the old table, and the rest by the new one.
+
+```stet
+import local/overload { Monitor, Recovery, Step, Table }
+
+fn main() {
+  cooling = Recovery { percent: 100, per: 1m }
+  day = Table<Text>.new([Step { level: 200, permitted: 10s }], cooling, "stop")
+  night = Table<Text>.new([Step { level: 200, permitted: 20s }], cooling, "slow")
+
+  // 8s uses 80% of 10s, which leaves 20% of 20s.
+  var monitor = Monitor.new([day])
+  _ = monitor.sample(0s, 600)
+  _ = monitor.sample(8s, 600)
+  if monitor.change_table(0, night) is some(trip) { Console.print("{trip.outcome} now") }
+  if monitor.next_trip() is some(trip) { Console.print("{trip.outcome} at {trip.at}") }
+}
+```
+```
+slow at 12s
+```
+- The fraction of tolerance used carries over exactly. A table that has tripped stays so until it's
+  rearmed.
+- **Act on the trip that a change returns,** since no sample returns it again. There's one if the new
+  table permits the present level for `0s`, or overloads a rearmed table that has nothing left.
+- A change may move the next trip, so reset your timer, and ask again about any job.
+
+A change takes under a microsecond while the same few tables take turns. The exact sums grow with
+each unrelated duration that's visited, until the table has used nothing or everything. After 10,000
+such durations a change takes about 60 µs, and after 100,000 about 0.5 ms.
 
 ## Planning a job
 A job is a list of stages, each a level held for a length of time. Ask about it before it runs:
@@ -111,20 +145,28 @@ unrelated durations and ten tables, each takes about 2 ms. That grows with the s
 of such durations, to about 0.1 s for 1,000 and 15 s for 10,000.
 
 ## What's proved
-- After any run of samples and rearms, a table has used exactly what its levels and rests add up to.
-  It trips at the first microsecond, since it was last rearmed, when it's overloaded and has no
-  tolerance left. src/share.stet and src/history.stet state that rule in plain fractions.
-- Repeating a sample at an unchanged level never alters a trip time, then or later.
+- After any run of samples, rearms and changes, a table has used exactly what its levels and rests
+  add up to, each by the table that was in place at the time. It trips at the first microsecond,
+  since it was last rearmed, when it's overloaded and has no tolerance left. src/share.stet and
+  src/history.stet state that rule in plain fractions.
+- Repeating a sample at an unchanged level never alters a trip time, then or later. Until the next
+  sample, though, a rearm or a change takes effect at the time of the repeat.
 - On a new monitor, a steady level trips after exactly its listed duration, and not before.
 - The tolerance used is never below zero or above the whole. Whatever came before, a table has
-  tripped by the time that a level has been held for its listed duration.
-- `sample` returns each trip that has come due since the previous sample once, with its own table's
+  tripped by the time that a level has been held under it for its listed duration.
+- `sample` returns each trip that has come due since the previous call once, with its own table's
   outcome, earliest first and ties by table. It fails only if time goes back, and then changes
   nothing.
 - `next_trip` gives the time, table and outcome of the next trip that `sample` will return if the
-  level holds.
+  level holds and no table is changed or rearmed.
 - `rearm` keeps the tolerance used and leaves the other tables alone. It fails only for a tripped
   table that's overloaded and has no tolerance left, and then changes nothing.
+- `change_table` gives no tolerance back, and leaves the other tables alone. The fraction used
+  carries over exactly, unless the new table permits the present level for 0s, which uses it all. A
+  tripped table keeps its trip time. The call returns a trip, with the new outcome, just when it
+  trips a table that hadn't tripped.
+- Changing a table to an equal one leaves the whole monitor as it was. A monitor that's changed
+  before its first sample is the same as one that was made with the new table.
 - `replay` returns one trip for each table that runs out by the last sample, with its exact time and
   outcome, earliest first and ties by table. It fails only if time goes back.
 - `conflicts` covers exactly the steady levels at which a backup's listed duration is too short for
@@ -141,16 +183,18 @@ of such durations, to about 0.1 s for 1,000 and 15 s for 10,000.
 - Those three go by the rules of counting as src/course.stet states them, a stage at a time. A real
   monitor that's rearmed and given the planned levels trips just when those rules say, for as long
   as its times fit in a Duration. Asking can't change a monitor, since the questions only read it.
-- Given a valid position and margin, `sample`, `rearm`, `replay`, `conflicts` and the three
-  questions don't panic, short of running out of memory or stack.
+- Given a valid position and margin, `sample`, `rearm`, `change_table`, `replay`, `conflicts` and
+  the three questions don't panic, short of running out of memory or stack.
 
 The proofs are checked with Int outcomes, are about calls that return, and take the claims of the
 `big` library as given.
 
 **Only tested:** the float that `used` gives, the reason and wording of a refusal, how conflicts are
-ordered, split and printed, and that the fractions don't grow with the number of samples. The
-monitor is also tested against two models. One takes a microsecond at a time, and the other draws
-durations and waits of every size up to 36,000 years. Plans are also tested against a monitor that
-tries each wait or rest in turn. Their speed is only tested, by test/large_job.stet.
+ordered, split and printed, that the same steps in another order make an equal table, and that the
+fractions don't grow with the number of samples, or of changes among the same tables. The monitor is
+also tested against two models, which change tables too. One takes a microsecond at a time, and the
+other draws durations and waits of every size up to 36,000 years. Plans are also tested against a
+monitor that tries each wait or rest in turn. The speed of plans and changes is only tested, by the
+scripts in test/.
 
 **Checked at run time:** a table's position and a margin's sign. A bad one panics, which is tested.
