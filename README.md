@@ -86,8 +86,8 @@ slow at 12s
 ```
 - The fraction of tolerance used carries over exactly. A table that has tripped stays so until it's
   rearmed.
-- **Act on the trip that a change returns,** since no sample returns it again. There's one if the new
-  table permits the present level for `0s`, or overloads a rearmed table that has nothing left.
+- **Act on the trip that a change returns,** since no sample returns it again. There's one if the
+  new table permits the present level for `0s`, or overloads a rearmed table that has nothing left.
 - A change may move the next trip, so reset your timer, and ask again about any job.
 
 A change takes under a microsecond while the same few tables take turns. The exact sums grow with
