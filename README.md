@@ -145,49 +145,54 @@ unrelated durations and ten tables, each takes about 2 ms. That grows with the s
 of such durations, to about 0.1 s for 1,000 and 15 s for 10,000.
 
 ## What's proved
-- After any run of samples, rearms and changes, a table has used exactly what its levels and rests
-  add up to, each by the table that was in place at the time. It trips at the first microsecond,
-  since it was last rearmed, when it's overloaded and has no tolerance left. src/share.stet and
-  src/history.stet state that rule in plain fractions.
-- Repeating a sample at an unchanged level never alters a trip time, then or later. Until the next
-  sample, though, a rearm or a change takes effect at the time of the repeat.
-- On a new monitor, a steady level trips after exactly its listed duration, and not before.
-- The tolerance used is never below zero or above the whole. Whatever came before, a table has
-  tripped by the time that a level has been held under it for its listed duration.
-- `sample` returns each trip that has come due since the previous call once, with its own table's
-  outcome, earliest first and ties by table. It fails only if time goes back, and then changes
-  nothing.
-- `next_trip` gives the time, table and outcome of the next trip that `sample` will return if the
-  level holds and no table is changed or rearmed.
+**Counting.** src/share.stet and src/history.stet state the rules in plain fractions.
+- After any samples, rearms and changes, the tolerance used is exactly what the overloads have taken
+  and the rests have given back. Each stretch of time counts by the table that was in place then.
+  The count stops at zero and at the whole, so an overload adds nothing once all is used.
+- A table trips at the first microsecond when it's overloaded and has no tolerance left. It doesn't
+  trip again until it's rearmed.
+- On a new monitor, a steady level trips after exactly its listed duration. Nothing that came
+  before, even a long rest, lets a level last longer than that.
+- Repeating a sample at an unchanged level never alters a trip time, unless you then rearm or change
+  a table before the next sample. Those take effect at the latest sample, which is now the repeat.
+
+**Calls.**
+- `Table.new` and `Job.new` refuse just what NOTES.md says they do, and keep what they're given.
+- `sample` returns each new trip once, unless `change_table` has already returned it.
+- `replay` returns the first trip of each table that trips by the last sample.
+- `sample` and `replay` fail only if time goes back. A failed `sample` changes nothing.
+- `next_trip` gives the trip that `sample` will return next, if the level holds and no table is
+  changed or rearmed.
 - `rearm` keeps the tolerance used and leaves the other tables alone. It fails only for a tripped
   table that's overloaded and has no tolerance left, and then changes nothing.
 - `change_table` gives no tolerance back, and leaves the other tables alone. The fraction used
-  carries over exactly, unless the new table permits the present level for 0s, which uses it all. A
-  tripped table keeps its trip time. The call returns a trip, with the new outcome, just when it
-  trips a table that hadn't tripped.
+  carries over exactly, unless the new table permits the present level for 0s, which uses it all.
+- A tripped table that's changed keeps its trip time. If a change trips a table that hadn't tripped,
+  it returns that trip, with the new outcome. Otherwise it returns none.
 - Changing a table to an equal one leaves the whole monitor as it was. A monitor that's changed
   before its first sample is the same as one that was made with the new table.
-- `replay` returns one trip for each table that runs out by the last sample, with its exact time and
-  outcome, earliest first and ties by table. It fails only if time goes back.
-- `conflicts` covers exactly the steady levels at which a backup's listed duration is too short for
-  a primary's, for every pair of layers. Each range quotes the durations that hold throughout it.
-- `Table.new` refuses just the tables that NOTES.md says it does, and keeps what it's given.
-- `Job.new` refuses just the jobs that NOTES.md says it does, and keeps the stages that it's given.
-- With the wait that `wait_needed` gives, no rearmed table trips in the wait or the job. Any shorter
-  wait ends in a trip, and if the answer is none, so does every wait up to the largest Duration.
-- `trips_if_repeated` lists each table that trips within the largest Duration once, with the exact
-  time and run of its first trip and its own outcome, earliest first and ties by table.
-- With the rest that `rest_needed` gives, or a longer one, no table trips in any number of runs. Any
-  shorter rest ends in a trip, however late, and if the answer is none, so does every rest up to the
-  largest Duration.
-- Those three go by the rules of counting as src/course.stet states them, a stage at a time. A real
-  monitor that's rearmed and given the planned levels trips just when those rules say, for as long
-  as its times fit in a Duration. Asking can't change a monitor, since the questions only read it.
+- For every pair of layers, `conflicts` covers exactly the steady levels at which the backup trips
+  and the primary doesn't trip at least `margin` sooner, if both start fresh. So with no margin, a
+  tie isn't a conflict. Each range quotes the durations that hold throughout it.
+- Every trip has its exact time and its own table's outcome. A list of trips has the earliest first,
+  and ties in the order of the tables.
 - Given a valid position and margin, `sample`, `rearm`, `change_table`, `replay`, `conflicts` and
-  the three questions don't panic, short of running out of memory or stack.
+  the three calls below don't panic, short of running out of memory or stack.
 
-The proofs are checked with Int outcomes, are about calls that return, and take the claims of the
-`big` library as given.
+**Plans.** These hold for a real monitor that's given just the planned levels, if you first rearm
+its tripped tables and then change none. They cover times up to the largest Duration, and a longer
+wait or rest counts as none. src/course.stet states the rules, a stage at a time.
+- If the present level holds for the wait that `wait_needed` gives, nothing trips in the wait or the
+  job. Any shorter wait ends in a trip. If the answer is none, no wait will do.
+- `trips_if_repeated` gives the time and run of the first trip of each table that trips.
+- With the rest that `rest_needed` gives, or a longer one, nothing trips in any number of runs.
+  **That needs every table to start fresh, and the level during a rest to be below every step.** Any
+  shorter rest ends in a trip, though perhaps only after the largest Duration. If the answer is
+  none, no rest will do.
+- Asking can't change a monitor, since these calls only read it.
+
+The proofs are checked for the types of outcome that this project uses. They're about calls that
+return, and take the claims of Stet's own libraries, such as `big`, as given.
 
 **Only tested:** the float that `used` gives, the reason and wording of a refusal, how conflicts are
 ordered, split and printed, that the same steps in another order make an equal table, and that the
