@@ -1,5 +1,60 @@
 # Reviews
 
+## 2027-01-09, second review, at 7bde38e
+**One bug found.**
+
+### Bug: a program that calls `wait_needed` or `trips_if_repeated` can't be released
+**Input.** Make a program with `stet new DIR tool`, and empty its src/ and test/. Add this package
+with `stet add`, as README.md says. Save README.md's example under "Planning a job", unchanged, as
+src/main.stet, and run `stet release`.
+
+**The right answer** is a release at out/main, as README.md's other two examples get by the same
+steps. SPEC.md asks for "a package that other programs import", and a release is how a Stet program
+ships.
+
+**What it did.** It built nothing, and exited with 1:
+```
+deps/local.overload/overload.stet:370:41: error: unproved: This index may be out of range, and `must
+only panic explicitly` covers it. This is in package `local/overload`. Its author needs to fix it.
+Also at 426:44.
+```
+- Either call is enough, with Text or Int outcomes. Programs that use the other calls are released.
+- It failed on every try, and also with `--no-tests` and after `stet prove deps`.
+- Nothing warns the user sooner. Their `stet check`, `stet build` and `stet prove --thorough` pass,
+  and the program that's built gives the right answers.
+- It doesn't show from inside this project, where `stet release --scripts` and
+  `stet release demo/plan.stet` both pass.
+
+### What was tried
+All of it ran in separate programs that added the package. No call gave a wrong answer.
+- Long histories: 240 monitors of up to 1,500 calls each, with up to 60 unrelated durations in a
+  table, matched a new model that finds waits and rests by search. They did so in an optimized
+  build, a development build, JavaScript and WebAssembly.
+- In the same four builds, 2,000 loads that were made to miss or pass the whole tolerance by the
+  least possible fraction tripped, or didn't, as they should. So did the plans for them.
+- A timer on the real clock, 50 tasks that share a monitor, a copied monitor, outcomes that are a
+  function or 1 MB, and a negative position. A caller can't forge a Job or edit a monitor's tables.
+- README.md's timings for samples and plans hold. A plan also slows with the monitor's past: a wait
+  for 86,400 stages takes 8 ms from fresh, and 13 s after 86,400 changes to unrelated durations.
+
+### For the owner to decide
+None of these breaks a stated rule, and the first review lists none of them. Table A and the job are
+the same as in that review, below.
+
+1. **A restart gives all tolerance back.** A Monitor can't be saved as JSON or bytes, and no call
+   starts one from a fraction used. A program has to keep its samples, rearms and changes, and make
+   them all again. Neither README.md nor NOTES.md says so. Should a monitor be savable?
+2. **One wrong time stops all protection.** After (0s, 0) and a stray (1000h, 0), the samples
+   (1s, 600) and (1h, 600) fail with `OutOfOrder`, and nothing trips. The only way on before 1000h
+   is a new monitor, or a copy from before the stray sample.
+3. **A wait can have a deadline that isn't returned.** After (0s, 600) and (4s, 600), the job's wait
+   is 0s, but if it starts 1s later it trips at 10s. Likewise, a caller who last sampled (0s, 600)
+   and asks 8s later is told 0s, when no wait will do. Should the call give the latest start too?
+4. **The planned rest allows for no overrun.** With the 18s from `rest_needed`, a job whose first
+   stage takes 5.001s trips in run 5,000, two days later. A short trial wouldn't show it.
+5. **`replay` passes a recording that ends in an overload.** A log that's only written when the
+   level moves may end with (0s, 600). That replays with no trips, however long the level held.
+
 ## 2027-01-09, at 319806d
 **No bug found.**
 
