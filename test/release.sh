@@ -25,3 +25,7 @@ for example in "$work"/example*.stet; do
   out/main >"$work/printed"
   diff "${example%.stet}.prints" "$work/printed"
 done
+
+sed 's|^import overload |import local/overload |' "$package/test/every_call.stet" >src/main.stet
+stet release
+out/main
