@@ -21,6 +21,7 @@
 10. Asking about a job changes nothing in the monitor.
 11. Changing a table gives no tolerance back, and leaves the other tables alone.
 12. Changing a table to one just like it alters no answer, then or later.
+13. Nothing in the package stops a program that imports it from being released.
 
 ## Other rules
 - Steps may be listed in any order. A table is refused if it has no steps, a level twice, a negative

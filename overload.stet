@@ -66,12 +66,13 @@ OutOfOrder is Shown {
 // tripped doesn't stop the others. Methods name a table by its position in the list.
 pub type Monitor<Outcome: Owned + Copy> {
   pub readonly tables: List<Table<Outcome>>,
+  // One for each table. That's a `where` and not a claim, since a user's release proves the indexes
+  // in this generic code again, and can't always do so from claims.
   internal readonly meters: List<Meter>,
   internal readonly now: Duration,
   // The latest sample's level, or none if there hasn't been one.
   internal readonly level: Int?,
-}
-  claim @meters.size == @tables.size
+} where meters.size == tables.size
   claim every meter in @meters { meter.since <= @now }
   // Each meter is on its own table's step for the latest level.
   claim if @level is some(level) {
