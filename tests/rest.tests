@@ -1,5 +1,5 @@
 import overload { Recovery, Table, rest_needed }
-import ./helpers { job_of, one_step, table_of }
+import ./helpers { job_of, monitor_after, one_step, table_of }
 
 const longest = Duration.from_seconds(Int.max_value())
 
@@ -47,4 +47,12 @@ test "a rest that's longer than the largest duration is never" {
   slow = table_of([(200, 100s)], Recovery { percent: 1, per: longest })
   expect rest_needed([slow], job_of([(1s, 600)])) == longest
   expect rest_needed([slow], job_of([(each(1.000001s, 99s), 600)])) is none
+}
+
+test "the planned rest doesn't trip a motor that idles above a step" {
+  tables = [relay(), one_step(100, 100s, 60s)]
+  rest = rest_needed(tables, job_of([(5s, 600), (12s, 90)])) else return
+  starts = List.filled_by(30, run => run * (17s + rest))
+  samples = starts.flat_map(at => [(at, 600), (at + 5s, 90), (at + 17s, 120)])
+  expect monitor_after(tables, samples).trip_time(1) == none
 }
