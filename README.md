@@ -116,7 +116,10 @@ fn main() {
     Console.print("{trip.outcome} after {trip.after}, in run {trip.run}")
   }
 
-  if rest_needed([relay], job) is some(rest) { Console.print("so rest for {rest} after each run") }
+  // The motor is off between runs. If it idles, give the level that it idles at.
+  if rest_needed([relay], job, level: 0) is some(rest) {
+    Console.print("so rest for {rest} after each run")
+  }
 }
 ```
 ```

@@ -553,18 +553,27 @@ spec fn is_true_trip<Outcome: Owned + Copy>(
     }
 }
 
-// Returns the shortest rest after each run that lets a job repeat for ever with no trip, starting
-// fresh. Every table recovers during the rest. Returns none if no rest will do, or only one that's
-// longer than the largest Duration.
-pub fn rest_needed<Outcome: Owned + Copy>(tables: [Table<Outcome>], job: Job) -> Duration? {
+// Returns the shortest rest at `level` after each run that lets a job repeat for ever with no trip,
+// starting fresh. The rest counts as any other time at that level does, so a longer one may not do.
+// Returns none if no rest will do, or only one that's longer than the largest Duration.
+pub fn rest_needed<Outcome: Owned + Copy>(
+  tables: [Table<Outcome>],
+  job: Job,
+  level: Int,
+) -> Duration? {
   claim never panics except ["deep recursion"]
-  claim if result is some(least) { least >= 0s }
+  claim if result is some(length) {
+    length >= 0s and every table in tables {
+      repeats_safely(table.curve, job.stages + [Stage { level, length }], 0)
+    }
+  }
 
-  // The answer and any longer rest will do, and a shorter one won't.
+  // No shorter rest will do, and if the answer is none, no rest at all.
   claim every length: Duration {
-    if length >= 0s {
-      (result is some(least) and least <= length)
-        == every table in tables { repeats_safely(table.curve, job.stages, length.micros()) }
+    if length >= 0s and every table in tables {
+      repeats_safely(table.curve, job.stages + [Stage { level, length }], 0)
+    } {
+      result is some(least) and least <= length
     }
   }
 

@@ -394,7 +394,7 @@ pub fn rest_comes_true(
 
   spec curve = tables[table].curve
   spec pause = rest.length.micros()
-  planned = rest_needed(tables, job)
+  planned = rest_needed(tables, job, rest.level)
   var monitor = Monitor.new(tables)
   end = repeat_job(edit monitor, job, rest, runs, start, table, proof_only(Share.nothing()))
   trips = monitor.trip_time(table) is some(time) and time <= end

@@ -44,7 +44,7 @@ fn cycle() {
     Console.print("  {trip.outcome} after {trip.after}, in run {trip.run}")
   }
 
-  match rest_needed(layers, job) {
+  match rest_needed(layers, job, level: 0) {
     some(rest) => Console.print("  with a rest of {rest} after each run, nothing ever trips")
     none => Console.print("  no rest is long enough")
   }

@@ -30,7 +30,7 @@ fn all_calls_work<Outcome: Owned + Copy + Equal>(first: Outcome, second: Outcome
     and monitor.used(0) == 1.0
     and monitor.wait_needed(job) == 15.000001s
     and monitor.trips_if_repeated(job).map(trip => trip.outcome) == [second]
-    and rest_needed([quick], job) == 18s
+    and rest_needed([quick], job, level: 0) == 18s
     and quick.permitted(600) == 10s
     and replay([slow, quick], recording).map(trip => trip.outcome) == [first, second]
     and conflicts([slow, quick]).any(conflict => conflict.covers(600) and "{conflict}" != "")

@@ -25,7 +25,7 @@ fn main() -> u8 {
   started = Clock.monotonic()
   wait = monitor.wait_needed(long) else 0s
   trips = monitor.trips_if_repeated(brief)
-  rest = rest_needed(tables, long) else 0s
+  rest = rest_needed(tables, long, level: 0) else 0s
   took = Clock.monotonic() - started
 
   Console.print("wait {wait / year} years, rest {rest / year} years, {trips.size} trips, in {took}")

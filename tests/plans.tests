@@ -1,6 +1,6 @@
 // Compares the plans with what a monitor does when it's given the planned levels. The slow way to
 // an answer tries each wait or rest in turn, and plays each run.
-import overload { Job, Monitor, PlannedTrip, Recovery, Table, Trip, rest_needed }
+import overload { Job, Monitor, PlannedTrip, Recovery, Stage, Table, Trip, rest_needed }
 import random { Rng }
 import ./helpers { job_of, table_of }
 
@@ -67,14 +67,14 @@ fn Bench.rearm(edit self) {
 
 // Repeats a job, and any rest, until each table has tripped or has started a run with no more used
 // than it started the last with. Less used can't trip sooner, so such a table never will.
-fn Bench.repeat(edit self, job: Job, rest: Duration?) -> List<PlannedTrip<Text>> {
+fn Bench.repeat(edit self, job: Job, rest: Stage?) -> List<PlannedTrip<Text>> {
   start = @now
   var found = List<PlannedTrip<Text>>(), run = 0
   loop {
     run += 1
     before = List.filled_by(@monitor.tables.size, table => @monitor.used(table))
     @run(job)
-    if rest is some(length) { @hold(0, length) }
+    if rest is some(stage) { @hold(stage.level, stage.length) }
     for trip in @trips[found.size..] {
       found.push(PlannedTrip {
         after: trip.at - start,
@@ -139,11 +139,12 @@ test "plans go by a table that has just been changed" {
   expect planned == bench.repeat(job, none)
 }
 
-test "the rest is the first that lets a new monitor repeat the job" {
+test "the rest is the first that lets a new monitor repeat the job, at any level" {
   var rng = random.new(u64(each(0..seeds)))
   (tables, job) = (draw_tables(edit rng), draw_job(edit rng))
-  expect rest_needed(tables, job) == first_that_works(rest => {
+  level = each(0..=3)
+  expect rest_needed(tables, job, level) == first_that_works(length => {
     var bench = Bench { monitor: Monitor.new(tables) }
-    bench.repeat(job, rest).is_empty()
+    bench.repeat(job, Stage { level, length }).is_empty()
   })
 }

@@ -6,52 +6,53 @@ const longest = Duration.from_seconds(Int.max_value())
 fn relay() -> Table<Text> { one_step(200, 10s, 60s) }
 
 test "a rest gives back what each run uses" {
-  expect rest_needed([relay()], job_of([(5s, 600)])) == 30s
-  expect rest_needed([one_step(200, 1h, 1h)], job_of([(2us, 600), (1us, 0)])) == 1us
+  expect rest_needed([relay()], job_of([(5s, 600)]), 0) == 30s
+  expect rest_needed([one_step(200, 1h, 1h)], job_of([(2us, 600), (1us, 0)]), 0) == 1us
 }
 
 test "the table that needs the longest rest decides" {
   backup = one_step(200, 30s, 1800s)
   job = job_of([(8s, 600), (112s, 90)])
-  expect rest_needed([relay()], job) == 0s
-  expect rest_needed([relay(), backup], job) == 368s and rest_needed([backup, relay()], job) == 368s
-  expect rest_needed(List<Table<Text>>(), job) == 0s
+  expect rest_needed([relay()], job, 0) == 0s
+  expect rest_needed([relay(), backup], job, 0) == 368s
+    and rest_needed([backup, relay()], job, 0) == 368s
+  expect rest_needed(List<Table<Text>>(), job, 0) == 0s
 }
 
 test "a rest makes room for the next start, even if a run gives back more than it uses" {
-  expect rest_needed([relay()], job_of([(6s, 600), (600s, 0), (6s, 600)])) == 12.000001s
+  expect rest_needed([relay()], job_of([(6s, 600), (600s, 0), (6s, 600)]), 0) == 12.000001s
 }
 
 test "no rest will do for a job that trips from fresh, even at its very end" {
-  expect rest_needed([relay()], job_of([(10s, 600)])) is none
-  expect rest_needed([relay()], job_of([(1h, 0), (10s, 600), (1h, 0)])) is none
-  expect rest_needed([one_step(200, 0s, 1s)], job_of([(1s, 0), (0s, 600)])) is none
+  expect rest_needed([relay()], job_of([(10s, 600)]), 0) is none
+  expect rest_needed([relay()], job_of([(1h, 0), (10s, 600), (1h, 0)]), 0) is none
+  expect rest_needed([one_step(200, 0s, 1s)], job_of([(1s, 0), (0s, 600)]), 0) is none
 }
 
 test "a table that never recovers can only repeat a job that uses nothing" {
   quota = table_of([(200, 10s)], Recovery { percent: 0, per: 60s })
-  expect rest_needed([quota], job_of([(3s, 600), (60s, 0)])) is none
-  expect rest_needed([quota], job_of([(3s, 100), (60s, 0)])) == 0s
-  expect rest_needed([quota], job_of([(0s, 600), (60s, 0)])) == 0s
+  expect rest_needed([quota], job_of([(3s, 600), (60s, 0)]), 0) is none
+  expect rest_needed([quota], job_of([(3s, 100), (60s, 0)]), 0) == 0s
+  expect rest_needed([quota], job_of([(0s, 600), (60s, 0)]), 0) == 0s
 }
 
 test "a table recovers during a rest even if every level overloads it" {
-  expect rest_needed([one_step(Int.min_value(), 10s, 60s)], job_of([(5s, 0)])) == 30s
+  expect rest_needed([one_step(Int.min_value(), 10s, 60s)], job_of([(5s, 0)]), 0) == 30s
 }
 
 test "a rest prevents a trip that would come after the largest duration" {
-  expect rest_needed([one_step(200, longest, longest)], job_of([(2us, 600), (1us, 0)])) == 1us
+  expect rest_needed([one_step(200, longest, longest)], job_of([(2us, 600), (1us, 0)]), 0) == 1us
 }
 
 test "a rest that's longer than the largest duration is never" {
   slow = table_of([(200, 100s)], Recovery { percent: 1, per: longest })
-  expect rest_needed([slow], job_of([(1s, 600)])) == longest
-  expect rest_needed([slow], job_of([(each(1.000001s, 99s), 600)])) is none
+  expect rest_needed([slow], job_of([(1s, 600)]), 0) == longest
+  expect rest_needed([slow], job_of([(each(1.000001s, 99s), 600)]), 0) is none
 }
 
 test "the planned rest doesn't trip a motor that idles above a step" {
   tables = [relay(), one_step(100, 100s, 60s)]
-  rest = rest_needed(tables, job_of([(5s, 600), (12s, 90)])) else return
+  rest = rest_needed(tables, job_of([(5s, 600), (12s, 90)]), 120) else return
   starts = List.filled_by(30, run => run * (17s + rest))
   samples = starts.flat_map(at => [(at, 600), (at + 5s, 90), (at + 17s, 120)])
   expect monitor_after(tables, samples).trip_time(1) == none
