@@ -22,6 +22,7 @@
 11. Changing a table gives no tolerance back, and leaves the other tables alone.
 12. Changing a table to one just like it alters no answer, then or later.
 13. Nothing in the package stops a program that imports it from being released.
+14. Starting fresh, the planned rest at the given level never ends in a trip.
 
 ## Other rules
 - Steps may be listed in any order. A table is refused if it has no steps, a level twice, a negative
@@ -54,7 +55,6 @@
 - A plan goes by the tables that the monitor has when it's asked, and supposes that they stay.
 - In a plan, a tripped table counts as rearmed. One that can't be rearmed trips at once, in run 1.
 - The present level holds during a wait, so a table may run out while another recovers.
-- Every table recovers during a rest between runs, whatever its lowest step.
 - A rest has to prevent every trip, even one past the largest Duration.
 - A wait, a rest or a time to a planned trip that's longer than the largest Duration counts as
   never.

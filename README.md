@@ -134,10 +134,12 @@ so rest for 18s after each run
 | `Job.new(stages)` | Makes a job. Fails with `InvalidJob` if a length is negative, or the total is zero or more than the largest Duration. |
 | `monitor.wait_needed(job)` | Gives the shortest wait such that nothing trips in the wait or the job. The present level holds meanwhile, so under an overload a longer wait may not do. |
 | `monitor.trips_if_repeated(job)` | Lists each table's first trip if the job starts now and repeats with no gap, with its time, table, outcome and run. |
-| `rest_needed(tables, job)` | Gives the shortest rest after each run that lets the job repeat for ever, starting fresh. Every table recovers during the rest. |
+| `rest_needed(tables, job, level)` | Gives the shortest rest at `level` after each run that lets the job repeat for ever, starting fresh. The rest counts as any other time at that level does, so if that overloads a table, a longer rest may not do. |
 
 - **A wait or a rest of `none` means never,** and `0s` means that none is needed. An answer that's
   longer than the largest Duration, about 36,000 years, counts as never.
+- A rest of `0s` counts as a sample of no length does, so there's no safe rest at a level that a
+  table permits for `0s`.
 - A monitor's answers are lengths of time from its latest sample, so take a sample before you ask.
 - A tripped table counts as rearmed, but asking changes nothing, so `rearm` it before the job. One
   that can't be rearmed counts as tripping at once.
@@ -188,10 +190,9 @@ wait or rest counts as none. src/course.stet states the rules, a stage at a time
 - If the present level holds for the wait that `wait_needed` gives, nothing trips in the wait or the
   job. Any shorter wait ends in a trip. If the answer is none, no wait will do.
 - `trips_if_repeated` gives the time and run of the first trip of each table that trips.
-- With the rest that `rest_needed` gives, or a longer one, nothing trips in any number of runs.
-  **That needs every table to start fresh, and the level during a rest to be below every step.** Any
-  shorter rest ends in a trip, though perhaps only after the largest Duration. If the answer is
-  none, no rest will do.
+- **If every table starts fresh,** and each run is followed by just the rest that `rest_needed`
+  gives, at the level that you gave, nothing trips in any number of runs. Any shorter rest ends in a
+  trip, though perhaps only after the largest Duration. If the answer is none, no rest will do.
 - Asking can't change a monitor, since these calls only read it.
 
 The proofs are checked for the types of outcome that this project uses. They're about calls that

@@ -14,7 +14,7 @@ import ./src/job { longest }
 import ./src/meter { Meter, beginning, starts_from }
 import ./src/share { Share }
 import ./src/order { conflicts_between, is_out_of_order, is_true_conflict }
-import ./src/plan { first_trip, least_rest, safe_waits }
+import ./src/plan { first_trip, safe_rests, safe_waits }
 
 pub type Step = curve.Step
 pub type Recovery = curve.Recovery
@@ -564,34 +564,36 @@ pub fn rest_needed<Outcome: Owned + Copy>(
   claim never panics except ["deep recursion"]
   claim if result is some(length) {
     length >= 0s and every table in tables {
-      repeats_safely(table.curve, job.stages + [Stage { level, length }], 0)
+      repeats_safely(table.curve, job.stages + [Stage { level, length }])
     }
   }
 
   // No shorter rest will do, and if the answer is none, no rest at all.
   claim every length: Duration {
     if length >= 0s and every table in tables {
-      repeats_safely(table.curve, job.stages + [Stage { level, length }], 0)
+      repeats_safely(table.curve, job.stages + [Stage { level, length }])
     } {
       result is some(least) and least <= length
     }
   }
 
-  var rest = 0s
+  var earliest = 0s, latest = longest
   for done, table in tables {
-    invariant rest >= 0s
+    invariant earliest >= 0s
     invariant every length: Duration {
       if length >= 0s {
-        (rest <= length) == every earlier in tables[..done] {
-          repeats_safely(earlier.curve, job.stages, length.micros())
+        (earliest <= length <= latest) == every earlier in tables[..done] {
+          repeats_safely(earlier.curve, job.stages + [Stage { level, length }])
         }
       }
     }
 
-    rest = max(rest, try least_rest(table.curve, job))
+    rests = try safe_rests(table.curve, job, level)
+    earliest = max(earliest, rests.earliest)
+    latest = min(latest, rests.latest)
   }
 
-  rest
+  if earliest <= latest { earliest } else { none }
 }
 
 // Checks layers that are listed in the order they should act, so that each backs up all those

@@ -10,7 +10,7 @@ import ./src/history {
 }
 import ./src/job { micros_in }
 import ./src/meter { beginning, is_by }
-import ./src/playback { held, unrested, waited }
+import ./src/playback { held, waited }
 import ./src/share { Share }
 
 // Repeating a sample moves no trip time. After the next sample, a monitor that saw the repeat is
@@ -205,45 +205,50 @@ pub fn forecast_comes_true(
   )
 }
 
-// Gives a monitor a job's levels from `start` on. One of its tables has used `used` by then.
-fn run_job(
+// Gives a monitor these stages from `start` on, and returns when they end. One of its tables has
+// used `used` by the start.
+fn run_stages(
   edit monitor: Monitor<Int>,
-  job: Job,
+  stages: [Stage],
   start: Duration,
   table: Size,
   used: ProofOnly<Share>,
-) {
-  require table < monitor.tables.size
-  require monitor.now <= start, start.micros() + job.length.micros() <= 1 << 60
+) -> Duration {
+  require table < monitor.tables.size, monitor.now <= start
   spec curve = (old monitor).tables[table].curve
   spec first = (old monitor).meters[table]
-  spec end = start + job.length
+  proved require every stage in stages { stage.length >= 0s }
+  proved require start.micros() + micros_in(stages) <= 1 << 60
   proved require monitor.meters[table].share_at(monitor.tables[table].curve, start).is_same(used)
-  claim succeeds and identical(monitor.tables, old monitor.tables) and monitor.now <= end
-  claim monitor.meters[table].share_at(curve, end).is_same(used_after(curve, used, job.stages))
-  claim every time: Duration {
-    monitor.meters[table].has_tripped(min(time, end))
+  claim succeeds and identical(monitor.tables, old monitor.tables) and monitor.now <= result
+  claim succeeds and result.micros() == start.micros() + micros_in(stages)
+  claim succeeds
+    and monitor.meters[table].share_at(curve, result).is_same(used_after(curve, used, stages))
+  claim succeeds and every time: Duration {
+    monitor.meters[table].has_tripped(min(time, result))
       == (first.has_tripped(min(time, start))
-        or trips_by(curve, used, job.stages, time.micros() - start.micros()))
+        or trips_by(curve, used, stages, time.micros() - start.micros()))
   }
 
   var at = start
-  for done, stage in job.stages {
-    invariant at.micros() == start.micros() + micros_in(job.stages[..done])
+  for done, stage in stages {
+    invariant at.micros() == start.micros() + micros_in(stages[..done])
     invariant monitor.meters[table].share_at(curve, at)
-      .is_same(used_after(curve, used, job.stages[..done]))
+      .is_same(used_after(curve, used, stages[..done]))
     invariant every time: Duration {
       monitor.meters[table].has_tripped(min(time, at))
         == (first.has_tripped(min(time, start))
-          or trips_by(curve, used, job.stages[..done], time.micros() - start.micros()))
+          or trips_by(curve, used, stages[..done], time.micros() - start.micros()))
     }
 
     spec before = monitor.meters[table]
     _ = monitor.sample(at, stage.level)
-    spec so_far = used_after(curve, used, job.stages[..done])
+    spec so_far = used_after(curve, used, stages[..done])
     proof held(before, monitor.meters[table], curve, so_far, stage.level, at, at + stage.length)
     at += stage.length
   }
+
+  at
 }
 
 // A table that's rearmed, left to wait and then given a job doesn't trip if that was the planned
@@ -266,73 +271,51 @@ pub fn wait_comes_true(
   monitor.rearm(table) catch _ { return proof_only(not can_start and planned != wait) }
 
   start = monitor.now + wait
-  end = start + job.length
   proof waited(monitor.meters[table], curve, used, monitor.now, start)
-  run_job(edit monitor, job, start, table, proof_only(rested))
+  end = run_stages(edit monitor, job.stages, start, table, proof_only(rested))
   proof trips_within(curve, rested, job.stages, job.length.micros())
   trips = monitor.trip_time(table) is some(time) and time <= end
   proof_only(trips == not can_start and not (trips and planned == wait))
 }
 
-// Gives a monitor some runs of a job, each followed by any rest, and returns when they end.
-fn repeat_job(
+// Gives a monitor some runs of these stages with no gap, and returns when they end.
+fn repeat_stages(
   edit monitor: Monitor<Int>,
-  job: Job,
-  rest: Stage?,
+  stages: [Stage],
   runs: Int,
   start: Duration,
   table: Size,
   used: ProofOnly<Share>,
 ) -> Duration {
-  spec pause = (rest?.length else 0s).micros()
-  spec period = job.length.micros() + pause
+  spec period = micros_in(stages)
   spec curve = (old monitor).tables[table].curve
   spec first = (old monitor).meters[table]
   require table < monitor.tables.size, runs >= 0, monitor.now <= start
-  proved require pause >= 0 and start.micros() + runs * period <= 1 << 60
-  proved require if rest is some(stage) { monitor.tables[table].permitted(stage.level) is none }
+  proved require every stage in stages { stage.length >= 0s }
+  proved require start.micros() + runs * period <= 1 << 60
   proved require monitor.meters[table].share_at(monitor.tables[table].curve, start).is_same(used)
   claim succeeds and identical(monitor.tables, old monitor.tables)
   claim succeeds and result.micros() == start.micros() + runs * period
   claim succeeds and every time: Duration {
     monitor.meters[table].has_tripped(min(time, result))
       == (first.has_tripped(min(time, start))
-        or runs_trip_by(curve, used, job.stages, pause, runs, time.micros() - start.micros()))
+        or runs_trip_by(curve, used, stages, runs, time.micros() - start.micros()))
   }
 
   var at = start
   for done in 0..runs {
     invariant at.micros() == start.micros() + done * period
     invariant monitor.meters[table].share_at(curve, at)
-      .is_same(used_after_runs(curve, used, job.stages, pause, done))
+      .is_same(used_after_runs(curve, used, stages, done))
     invariant every time: Duration {
       monitor.meters[table].has_tripped(min(time, at))
         == (first.has_tripped(min(time, start))
-          or runs_trip_by(curve, used, job.stages, pause, done, time.micros() - start.micros()))
+          or runs_trip_by(curve, used, stages, done, time.micros() - start.micros()))
     }
 
     prove at.micros() + period <= 1 << 60
-    spec so_far = used_after_runs(curve, used, job.stages, pause, done)
-    run_job(edit monitor, job, at, table, proof_only(so_far))
-    at += job.length
-
-    spec before = monitor.meters[table]
-    spec after_run = used_after(curve, so_far, job.stages)
-    if rest is some(stage) {
-      _ = monitor.sample(at, stage.level)
-      proof held(
-        before,
-        monitor.meters[table],
-        curve,
-        after_run,
-        stage.level,
-        at,
-        at + stage.length,
-      )
-      at += stage.length
-    } else {
-      proof unrested(before, curve, after_run, at)
-    }
+    spec so_far = used_after_runs(curve, used, stages, done)
+    at = run_stages(edit monitor, stages, at, table, proof_only(so_far))
   }
 
   at
@@ -362,7 +345,7 @@ pub fn repeats_come_true(
   }
 
   proof waited(monitor.meters[table], monitor.tables[table].curve, used, start, start)
-  end = repeat_job(edit monitor, job, none, runs, start, table, proof_only(used))
+  end = repeat_stages(edit monitor, job.stages, runs, start, table, proof_only(used))
 
   trip_time = monitor.trip_time(table)
   proof_only(
@@ -375,8 +358,8 @@ pub fn repeats_come_true(
   )
 }
 
-// A new monitor never trips if it's given the planned rest after each run. With any rest, it trips
-// just when the claims of `rest_needed` take it to.
+// A new monitor never trips if it's given the planned rest after each run, whatever its level. With
+// any rest, it trips just when the claims of `rest_needed` take it to.
 pub fn rest_comes_true(
   tables: [Table<Int>],
   table: Size,
@@ -385,39 +368,29 @@ pub fn rest_comes_true(
   runs: Int,
   start: Duration,
 ) -> ProofOnly<Bool> {
-  require table < tables.size,
-    runs >= 0,
-    rest.length >= 0s,
-    tables[table].permitted(rest.level) is none
+  require table < tables.size, runs >= 0, rest.length >= 0s
   require start.micros() + runs * (job.length.micros() + rest.length.micros()) <= 1 << 60
   claim succeeds and result
 
   spec curve = tables[table].curve
-  spec pause = rest.length.micros()
   planned = rest_needed(tables, job, rest.level)
+  cycle = job.stages + [rest]
   var monitor = Monitor.new(tables)
-  end = repeat_job(edit monitor, job, rest, runs, start, table, proof_only(Share.nothing()))
+  end = repeat_stages(edit monitor, cycle, runs, start, table, proof_only(Share.nothing()))
   trips = monitor.trip_time(table) is some(time) and time <= end
-  proof runs_trip_within(
-    curve,
-    Share.nothing(),
-    job.stages,
-    pause,
-    runs,
-    end.micros() - start.micros(),
-  )
+  proof runs_trip_within(curve, Share.nothing(), cycle, runs, end.micros() - start.micros())
   prove if planned == rest.length {
     every done in 0..runs {
       not trips_in(
         curve,
-        used_after_runs(curve, Share.nothing(), job.stages, pause, Runs { count: done }.count),
-        job.stages,
+        used_after_runs(curve, Share.nothing(), cycle, Runs { count: done }.count),
+        cycle,
       )
     }
   }
 
   proof_only(
-    trips == not are_safe(curve, Share.nothing(), job.stages, pause, runs)
+    trips == not are_safe(curve, Share.nothing(), cycle, runs)
       and not (trips and planned == rest.length)
   )
 }

@@ -52,17 +52,10 @@ pub spec fn gets_through(
     and not trips_in(curve, start.after(wait, present, curve.recovery), stages)
 }
 
-// What's used after some runs of a job, each of which is followed by a rest.
-pub spec fn used_after_runs(
-  curve: Curve,
-  start: Share,
-  stages: [Stage],
-  rest: Int,
-  runs: Int,
-) -> Share {
+// What's used after some runs with no gap. A rest between runs is just one more of the stages.
+pub spec fn used_after_runs(curve: Curve, start: Share, stages: [Stage], runs: Int) -> Share {
   if runs <= 0 { return start }
-  used_after(curve, used_after_runs(curve, start, stages, rest, runs - 1), stages)
-    .after(rest, none, curve.recovery)
+  used_after(curve, used_after_runs(curve, start, stages, runs - 1), stages)
 }
 
 // Whether one of those runs has tripped a table by `time`.
@@ -70,17 +63,16 @@ pub spec fn runs_trip_by(
   curve: Curve,
   start: Share,
   stages: [Stage],
-  rest: Int,
   runs: Int,
   time: Int,
 ) -> Bool {
   if runs <= 0 { return false }
-  used = used_after_runs(curve, start, stages, rest, runs - 1)
-  runs_trip_by(curve, start, stages, rest, runs - 1, time)
-    or trips_by(curve, used, stages, time - (runs - 1) * (micros_in(stages) + rest))
+  used = used_after_runs(curve, start, stages, runs - 1)
+  runs_trip_by(curve, start, stages, runs - 1, time)
+    or trips_by(curve, used, stages, time - (runs - 1) * micros_in(stages))
 }
 
-// The same with no rest, for a table that may be too overloaded at the start to be rearmed.
+// The same, for a table that may be too overloaded at the start to be rearmed.
 pub spec fn repeats_trip_by(
   curve: Curve,
   start: Share,
@@ -89,15 +81,15 @@ pub spec fn repeats_trip_by(
   runs: Int,
   time: Int,
 ) -> Bool {
-  time >= 0 and (stay_trips(start, present, 0) or runs_trip_by(curve, start, stages, 0, runs, time))
+  time >= 0 and (stay_trips(start, present, 0) or runs_trip_by(curve, start, stages, runs, time))
 }
 
 // Any number of runs. An `every` over Int would stop at 64 bits, and a trip may be further off.
 pub spec data Runs { count: Int } where count >= 0
 
-// Whether a job can repeat for ever from fresh, with this rest after each run, and never trip.
-pub spec fn repeats_safely(curve: Curve, stages: [Stage], rest: Int) -> Bool {
+// Whether these stages can repeat for ever from fresh, and never trip.
+pub spec fn repeats_safely(curve: Curve, stages: [Stage]) -> Bool {
   every runs: Runs {
-    not trips_in(curve, used_after_runs(curve, Share.nothing(), stages, rest, runs.count), stages)
+    not trips_in(curve, used_after_runs(curve, Share.nothing(), stages, runs.count), stages)
   }
 }

@@ -29,13 +29,9 @@ pub spec fn Effect.summary(self) -> Summary {
 
 pub spec fn Summary.leaves(self, used: Int) -> Int { max(used + @net, @from_fresh) }
 
-// What's used after some runs that don't trip, if `rested` parts come back after each.
-pub spec fn Summary.leaves_after(self, used: Int, rested: Int, runs: Int) -> Int {
-  if runs <= 0 {
-    used
-  } else {
-    max(@leaves(@leaves_after(used, rested, runs - 1)) - rested, 0)
-  }
+// What's used after some runs that don't trip.
+pub spec fn Summary.leaves_after(self, used: Int, runs: Int) -> Int {
+  if runs <= 0 { used } else { @leaves(@leaves_after(used, runs - 1)) }
 }
 
 pub spec fn summary_of(scale: Scale, curve: Curve, stages: [Stage]) -> Summary {
@@ -92,14 +88,13 @@ pub fn Effect.excess(self, used: Integer) -> Integer { used.sub(@threshold).add_
 pub fn Effect.safe_runs(self, start: Integer) -> (Integer, Integer)? {
   spec run = @summary()
   spec first = start.value()
-  proved require run.from_fresh >= 0
   claim if result is some((runs, used)) {
     runs.value() >= 0
-      and used.value() == run.leaves_after(first, 0, runs.value())
+      and used.value() == run.leaves_after(first, runs.value())
       and used.value() >= run.threshold
-      and every earlier in 0..runs.value() { run.leaves_after(first, 0, earlier) < run.threshold }
+      and every earlier in 0..runs.value() { run.leaves_after(first, earlier) < run.threshold }
   } else {
-    every runs: Runs { run.leaves_after(first, 0, runs.count) < run.threshold }
+    every runs: Runs { run.leaves_after(first, runs.count) < run.threshold }
   }
 
   if start.compare(@threshold) >= 0 { return (Integer.from_int(0), start) }

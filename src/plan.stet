@@ -16,7 +16,7 @@ import ./scale { Scale, greater, lesser, stay_in_parts }
 import ./share { Share }
 import ./usage { Usage }
 
-// A range of waits, which includes both ends.
+// A range of waits before a job or between its runs, which includes both ends.
 pub data Waits { earliest: Duration, latest: Duration }
 
 pub spec fn includes(waits: Waits?, wait: Duration) -> Bool {
@@ -125,29 +125,37 @@ fn time_to_trip(scale: Scale, curve: Curve, job: Job, start: Integer) -> Duratio
   panic("a run that starts at its threshold trips")
 }
 
-// Returns the shortest rest after each run that lets the job repeat for ever from fresh.
-pub fn least_rest(curve: Curve, job: Job) -> Duration? {
-  claim if result is some(least) { least >= 0s }
-  claim every rest: Duration {
-    if rest >= 0s {
-      repeats_safely(curve, job.stages, rest.micros()) == (result is some(least) and least <= rest)
+// Returns the rests at `level` after each run that let the job repeat for ever from fresh, if there
+// are any.
+pub fn safe_rests(curve: Curve, job: Job, level: Int) -> Waits? {
+  claim every length: Duration {
+    if length >= 0s {
+      includes(result, length) == repeats_safely(curve, job.stages + [Stage { level, length }])
     }
   }
 
-  scale = Scale.new(curve, Usage.fresh(), job)
+  permitted = curve.permitted(level)
+  if permitted == 0s {
+    proof no_rest_is_safe(curve, job.stages, level)
+    return none
+  }
+
+  // The parts have to suit the level of the rest too.
+  scale = Scale.new(curve, Usage.fresh().refined(permitted?.micros() else 1), job)
   effect = Effect.new(scale, curve, job)
-  prove every rest: Duration {
-    if rest >= 0s {
-      repeats_safely(curve, job.stages, rest.micros())
-        == is_enough(effect.summary(), scale.regained.value() * rest.micros())
-    }
-  } by {
-    if rest >= 0s { rest_is_enough(scale, curve, job.stages, rest.micros()) }
-  }
-
+  proof rests_in_parts(scale, curve, job.stages, level)
   if effect.threshold.is_zero() { return none }
 
-  // The rest has to stop the usage from creeping up, and to make room for the second run. Every
-  // later run then starts as the second does.
-  scale.time_to_regain(greater(effect.net, effect.excess(effect.from_fresh)))
+  // A run and its rest mustn't let the usage creep up, and have to leave room for the second run.
+  // Every later run then starts as the second does. So the rest has to give back this much, or if
+  // that's negative, may use as much.
+  owed = greater(effect.net, effect.excess(effect.from_fresh))
+  if permitted is some(limit) {
+    // The rest itself mustn't trip the table, either.
+    room = lesser(Integer.from_int(1).sub(owed), scale.whole.sub(effect.from_fresh))
+    if room.sign() <= 0 { return none }
+    Waits { earliest: 0s, latest: scale.time_to_use(room, limit) - 1us }
+  } else {
+    Waits { earliest: try scale.time_to_regain(owed), latest: longest }
+  }
 }

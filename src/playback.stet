@@ -67,11 +67,3 @@ pub proof fn held(
 
   stays_on_course(after, curve, start, before.share_at(curve, start), used, end)
 }
-
-// A rest of no length changes nothing.
-pub proof fn unrested(meter: Meter, curve: Curve, used: Share, now: Duration) {
-  require meter.share_at(curve, now).is_same(used)
-  claim meter.share_at(curve, now).is_same(used.after(0, none, curve.recovery))
-
-  prove 0 <= used.top <= used.bottom
-}

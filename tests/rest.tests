@@ -1,5 +1,5 @@
 import overload { Recovery, Table, rest_needed }
-import ./helpers { job_of, monitor_after, one_step, table_of }
+import ./helpers { job_of, one_step, table_of }
 
 const longest = Duration.from_seconds(Int.max_value())
 
@@ -36,8 +36,9 @@ test "a table that never recovers can only repeat a job that uses nothing" {
   expect rest_needed([quota], job_of([(0s, 600), (60s, 0)]), 0) == 0s
 }
 
-test "a table recovers during a rest even if every level overloads it" {
-  expect rest_needed([one_step(Int.min_value(), 10s, 60s)], job_of([(5s, 0)]), 0) == 30s
+test "a table that every level overloads recovers in no rest" {
+  level = each(Int.min_value(), 0, Int.max_value())
+  expect rest_needed([one_step(Int.min_value(), 10s, 60s)], job_of([(5s, 0)]), level) is none
 }
 
 test "a rest prevents a trip that would come after the largest duration" {
@@ -50,10 +51,32 @@ test "a rest that's longer than the largest duration is never" {
   expect rest_needed([slow], job_of([(each(1.000001s, 99s), 600)]), 0) is none
 }
 
-test "the planned rest doesn't trip a motor that idles above a step" {
-  tables = [relay(), one_step(100, 100s, 60s)]
-  rest = rest_needed(tables, job_of([(5s, 600), (12s, 90)]), 120) else return
-  starts = List.filled_by(30, run => run * (17s + rest))
-  samples = starts.flat_map(at => [(at, 600), (at + 5s, 90), (at + 17s, 120)])
-  expect monitor_after(tables, samples).trip_time(1) == none
+test "one table may run out in the rest that another needs" {
+  job = job_of([(5s, 600), (12s, 90)])
+  expect rest_needed([relay(), one_step(100, 100s, 60s)], job, 120) is none
+  expect rest_needed([relay(), one_step(100, 100s, 60s)], job, 0) == 18s
+  expect rest_needed([relay(), one_step(100, 115s, 60s)], job, 120) == 18s
+  expect rest_needed([relay(), one_step(100, each(114s, 114.999999s), 60s)], job, 120) is none
+}
+
+test "a rest only recovers below the lowest step" {
+  table = table_of([(200, 10s), (0, 1h)], Recovery { percent: 100, per: 60s })
+  job = job_of([(5s, 600), (12s, 90)])
+  expect rest_needed([table], job, 0) is none and rest_needed([table], job, -1) == 30.2s
+}
+
+test "a rest of 0s counts as a sample of no length does" {
+  job = job_of([(1s, 600), (12s, 90)])
+  expect rest_needed([relay()], job, 700) == 0s
+  expect rest_needed([relay(), one_step(700, 0s, 60s)], job, 700) is none
+}
+
+test "a rest mustn't trip a table, or leave it too little, even if each run gives it all back" {
+  idle_first = job_of([(1s, 0), (5s, 600), (11s, 0)])
+  expect rest_needed([relay(), one_step(100, 18s, 1s)], idle_first, 120) is none
+  expect rest_needed([relay(), one_step(100, 18.000001s, 1s)], idle_first, 120) == 18s
+
+  start_first = job_of([(5s, 600), (12s, 0)])
+  expect rest_needed([relay(), one_step(100, 23s, 1s)], start_first, 120) is none
+  expect rest_needed([relay(), one_step(100, 23.000001s, 1s)], start_first, 120) == 18s
 }

@@ -63,9 +63,9 @@ pub proof fn first_stage_decides(
   }
 }
 
-pub spec fn are_safe(curve: Curve, start: Share, stages: [Stage], rest: Int, runs: Int) -> Bool {
+pub spec fn are_safe(curve: Curve, start: Share, stages: [Stage], runs: Int) -> Bool {
   every done in 0..runs {
-    not trips_in(curve, used_after_runs(curve, start, stages, rest, done), stages)
+    not trips_in(curve, used_after_runs(curve, start, stages, done), stages)
   }
 }
 
@@ -73,39 +73,30 @@ pub proof fn safe_runs_never_trip(
   curve: Curve,
   start: Share,
   stages: [Stage],
-  rest: Int,
   runs: Int,
   time: Int,
 ) {
   require every stage in stages { stage.length >= 0s }
-  require are_safe(curve, start, stages, rest, runs)
-  claim not runs_trip_by(curve, start, stages, rest, runs, time)
+  require are_safe(curve, start, stages, runs)
+  claim not runs_trip_by(curve, start, stages, runs, time)
 
   if runs > 0 {
-    safe_runs_never_trip(curve, start, stages, rest, runs - 1, time)
-    used = used_after_runs(curve, start, stages, rest, runs - 1)
-    trips_within(curve, used, stages, time - (runs - 1) * (micros_in(stages) + rest))
+    safe_runs_never_trip(curve, start, stages, runs - 1, time)
+    used = used_after_runs(curve, start, stages, runs - 1)
+    trips_within(curve, used, stages, time - (runs - 1) * micros_in(stages))
   }
 }
 
 // Once some runs are over, any trip in them has come.
-pub proof fn runs_trip_within(
-  curve: Curve,
-  start: Share,
-  stages: [Stage],
-  rest: Int,
-  runs: Int,
-  time: Int,
-) {
+pub proof fn runs_trip_within(curve: Curve, start: Share, stages: [Stage], runs: Int, time: Int) {
   require every stage in stages { stage.length >= 0s }
-  require rest >= 0, time >= runs * (micros_in(stages) + rest)
-  claim runs_trip_by(curve, start, stages, rest, runs, time)
-    == not are_safe(curve, start, stages, rest, runs)
+  require time >= runs * micros_in(stages)
+  claim runs_trip_by(curve, start, stages, runs, time) == not are_safe(curve, start, stages, runs)
 
   if runs > 0 {
-    runs_trip_within(curve, start, stages, rest, runs - 1, time)
-    used = used_after_runs(curve, start, stages, rest, runs - 1)
-    trips_within(curve, used, stages, time - (runs - 1) * (micros_in(stages) + rest))
+    runs_trip_within(curve, start, stages, runs - 1, time)
+    used = used_after_runs(curve, start, stages, runs - 1)
+    trips_within(curve, used, stages, time - (runs - 1) * micros_in(stages))
   }
 }
 
@@ -120,22 +111,20 @@ pub proof fn first_run_decides(
   time: Duration,
 ) {
   require every stage in stages { stage.length >= 0s }
-  require safe >= 0,
-    are_safe(curve, start, stages, 0, safe),
-    0 <= offset.micros() <= micros_in(stages)
+  require safe >= 0, are_safe(curve, start, stages, safe), 0 <= offset.micros() <= micros_in(stages)
   require every elapsed: Duration {
-    trips_by(curve, used_after_runs(curve, start, stages, 0, safe), stages, elapsed.micros())
+    trips_by(curve, used_after_runs(curve, start, stages, safe), stages, elapsed.micros())
       == (offset <= elapsed)
   }
 
-  claim runs_trip_by(curve, start, stages, 0, runs, time.micros())
+  claim runs_trip_by(curve, start, stages, runs, time.micros())
     == (runs > safe and safe * micros_in(stages) + offset.micros() <= time.micros())
 
   if runs <= safe {
-    safe_runs_never_trip(curve, start, stages, 0, runs, time.micros())
+    safe_runs_never_trip(curve, start, stages, runs, time.micros())
   } else {
     first_run_decides(curve, start, stages, safe, offset, runs - 1, time)
-    used = used_after_runs(curve, start, stages, 0, runs - 1)
+    used = used_after_runs(curve, start, stages, runs - 1)
     elapsed = time.micros() - (runs - 1) * micros_in(stages)
     trips_within(curve, used, stages, elapsed)
   }

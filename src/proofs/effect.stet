@@ -35,46 +35,34 @@ pub proof fn many_runs(
   stages: [Stage],
   used: Int,
   share: Share,
-  rest: Int,
   runs: Int,
 ) {
   spec run = summary_of(scale, curve, stages)
-  spec rested = scale.regained.value() * rest
-  spec left = run.leaves_after(used, rested, runs)
+  spec left = run.leaves_after(used, runs)
 
-  require scale.is_for(curve, stages), scale.stands_for(used, share), rest >= 0, runs >= 0
-  require every earlier in 0..runs { run.leaves_after(used, rested, earlier) < run.threshold }
+  require scale.is_for(curve, stages), scale.stands_for(used, share), runs >= 0
+  require every earlier in 0..runs { run.leaves_after(used, earlier) < run.threshold }
 
-  claim scale.stands_for(left, used_after_runs(curve, share, stages, rest, runs))
-  claim trips_in(curve, used_after_runs(curve, share, stages, rest, runs), stages)
+  claim scale.stands_for(left, used_after_runs(curve, share, stages, runs))
+  claim trips_in(curve, used_after_runs(curve, share, stages, runs), stages)
     == (left >= run.threshold)
 
   if runs > 0 {
-    many_runs(scale, curve, stages, used, share, rest, runs - 1)
-    parts = run.leaves_after(used, rested, runs - 1)
-    before = used_after_runs(curve, share, stages, rest, runs - 1)
+    many_runs(scale, curve, stages, used, share, runs - 1)
+    parts = run.leaves_after(used, runs - 1)
+    before = used_after_runs(curve, share, stages, runs - 1)
     one_run(scale, curve, stages, parts, before)
-    stay_in_parts(
-      scale,
-      curve.recovery,
-      run.leaves(parts),
-      used_after(curve, before, stages),
-      none,
-      rest,
-    )
   }
 
-  one_run(scale, curve, stages, left, used_after_runs(curve, share, stages, rest, runs))
+  one_run(scale, curve, stages, left, used_after_runs(curve, share, stages, runs))
 }
 
 // After the first run, the usage moves in equal steps, down to a floor.
-pub proof fn moves_evenly(run: Summary, used: Int, rested: Int, runs: Int) {
+pub proof fn moves_evenly(run: Summary, used: Int, runs: Int) {
   require runs >= 1
 
-  spec second = max(run.leaves(used) - rested, 0)
-  about run.leaves_after(used, rested, runs)
-  claim run.leaves_after(used, rested, runs)
-    == max(second + (runs - 1) * (run.net - rested), max(run.from_fresh - rested, 0))
+  about run.leaves_after(used, runs)
+  claim run.leaves_after(used, runs) == max(run.leaves(used) + (runs - 1) * run.net, run.from_fresh)
 
-  if runs > 1 { moves_evenly(run, used, rested, runs - 1) }
+  if runs > 1 { moves_evenly(run, used, runs - 1) }
 }

@@ -42,19 +42,16 @@ proof fn runs_are_safe(scale: Scale, curve: Curve, stages: [Stage], start: Share
   spec (run, used) = (summary_of(scale, curve, stages), scale.start.value())
 
   require scale.is_for(curve, stages), scale.stands_for(used, start), runs >= 0
-  require every earlier in 0..runs { run.leaves_after(used, 0, earlier) < run.threshold }
+  require every earlier in 0..runs { run.leaves_after(used, earlier) < run.threshold }
 
-  claim are_safe(curve, start, stages, 0, runs)
-  claim scale.stands_for(
-    run.leaves_after(used, 0, runs),
-    used_after_runs(curve, start, stages, 0, runs),
-  )
+  claim are_safe(curve, start, stages, runs)
+  claim scale.stands_for(run.leaves_after(used, runs), used_after_runs(curve, start, stages, runs))
 
-  many_runs(scale, curve, stages, used, start, 0, runs)
+  many_runs(scale, curve, stages, used, start, runs)
   prove every done in 0..runs {
-    not trips_in(curve, used_after_runs(curve, start, stages, 0, done), stages)
+    not trips_in(curve, used_after_runs(curve, start, stages, done), stages)
   } by {
-    many_runs(scale, curve, stages, used, start, 0, done)
+    many_runs(scale, curve, stages, used, start, done)
   }
 }
 
@@ -62,15 +59,13 @@ proof fn no_run_trips(scale: Scale, curve: Curve, stages: [Stage], start: Share)
   spec (run, used) = (summary_of(scale, curve, stages), scale.start.value())
 
   require scale.is_for(curve, stages), scale.stands_for(used, start)
-  require every runs: Runs { run.leaves_after(used, 0, runs.count) < run.threshold }
+  require every runs: Runs { run.leaves_after(used, runs.count) < run.threshold }
 
   claim every runs in 1..=Int.max_value() {
-    every time: Duration {
-      not runs_trip_by(curve, start, stages, 0, runs, time.micros())
-    }
+    every time: Duration { not runs_trip_by(curve, start, stages, runs, time.micros()) }
   } by {
     runs_are_safe(scale, curve, stages, start, runs)
-    safe_runs_never_trip(curve, start, stages, 0, runs, time.micros())
+    safe_runs_never_trip(curve, start, stages, runs, time.micros())
   }
 }
 
@@ -84,9 +79,9 @@ proof fn next_run_trips(
   offset: Duration,
 ) {
   spec share = Share { top: used, bottom: scale.whole.value() }
-  spec actual = used_after_runs(curve, start, stages, 0, safe)
+  spec actual = used_after_runs(curve, start, stages, safe)
 
-  require scale.is_for(curve, stages), safe >= 0, are_safe(curve, start, stages, 0, safe)
+  require scale.is_for(curve, stages), safe >= 0, are_safe(curve, start, stages, safe)
   require actual.is_same(share), 0 <= offset.micros() <= micros_in(stages)
   require every time: Duration {
     trips_by(curve, share, stages, time.micros()) == (offset <= time)
@@ -94,7 +89,7 @@ proof fn next_run_trips(
 
   claim every runs in 1..=Int.max_value() {
     every time: Duration {
-      runs_trip_by(curve, start, stages, 0, runs, time.micros())
+      runs_trip_by(curve, start, stages, runs, time.micros())
         == (runs > safe and safe * micros_in(stages) + offset.micros() <= time.micros())
     }
   } by {
@@ -150,43 +145,78 @@ proof fn this_stage_trips(
 }
 
 // If a job repeats safely, no run starts at its threshold.
-proof fn stays_below(scale: Scale, curve: Curve, stages: [Stage], rest: Int, runs: Int) {
+proof fn stays_below(scale: Scale, curve: Curve, stages: [Stage], runs: Int) {
   spec run = summary_of(scale, curve, stages)
 
-  require scale.is_for(curve, stages), rest >= 0, runs >= 0, repeats_safely(curve, stages, rest)
+  require scale.is_for(curve, stages), runs >= 0, repeats_safely(curve, stages)
 
-  claim every done in 0..=runs {
-    run.leaves_after(0, scale.regained.value() * rest, done) < run.threshold
-  }
+  claim every done in 0..=runs { run.leaves_after(0, done) < run.threshold }
 
-  if runs > 0 { stays_below(scale, curve, stages, rest, runs - 1) }
-  many_runs(scale, curve, stages, 0, Share.nothing(), rest, runs)
+  if runs > 0 { stays_below(scale, curve, stages, runs - 1) }
+  many_runs(scale, curve, stages, 0, Share.nothing(), runs)
 }
 
-spec fn is_enough(run: Summary, rested: Int) -> Bool {
-  run.threshold > 0 and rested >= run.net and run.from_fresh - rested < run.threshold
-}
+spec fn is_sustainable(run: Summary) -> Bool { run.net <= 0 and run.from_fresh < run.threshold }
 
-proof fn rest_is_enough(scale: Scale, curve: Curve, stages: [Stage], rest: Int) {
+proof fn repeats_in_parts(scale: Scale, curve: Curve, stages: [Stage]) {
   spec run = summary_of(scale, curve, stages)
-  spec rested = scale.regained.value() * rest
 
-  require scale.is_for(curve, stages), rest >= 0
+  require scale.is_for(curve, stages)
 
-  claim repeats_safely(curve, stages, rest) == is_enough(run, rested)
+  claim repeats_safely(curve, stages) == is_sustainable(run)
 
-  if is_enough(run, rested) {
+  if is_sustainable(run) {
     prove every runs: Runs {
-      not trips_in(curve, used_after_runs(curve, Share.nothing(), stages, rest, runs.count), stages)
+      not trips_in(curve, used_after_runs(curve, Share.nothing(), stages, runs.count), stages)
     } by {
-      many_runs(scale, curve, stages, 0, Share.nothing(), rest, runs.count)
+      many_runs(scale, curve, stages, 0, Share.nothing(), runs.count)
     }
-  } else if repeats_safely(curve, stages, rest) {
+  } else if repeats_safely(curve, stages) {
     // A usage that crept up by even one part in each run would have reached the threshold by then.
     late = run.threshold + 1
-    stays_below(scale, curve, stages, rest, late)
+    stays_below(scale, curve, stages, late)
 
     // This gives the start of that run in closed form, which shows the contradiction.
-    moves_evenly(run, 0, rested, late)
+    moves_evenly(run, 0, late)
+  }
+}
+
+proof fn rests_in_parts(scale: Scale, curve: Curve, stages: [Stage], level: Int) {
+  spec (run, permitted) = (summary_of(scale, curve, stages), curve.permitted(level))
+
+  require scale.is_for(curve, stages), scale.suits(permitted)
+
+  claim every length: Duration {
+    if length >= 0s {
+      change = scale.parts(permitted, length.micros())
+      repeats_safely(curve, stages + [Stage { level, length }])
+        == (run.net + change <= 0
+          and max(run.from_fresh + change, 0) < run.threshold
+          and (permitted is none or run.from_fresh + change < scale.whole.value()))
+    }
+  } by {
+    if length >= 0s {
+      repeats_in_parts(scale, curve, stages + [Stage { level, length }])
+    }
+  }
+}
+
+// A level that's permitted for 0s trips a table in the first rest, however short.
+proof fn no_rest_is_safe(curve: Curve, stages: [Stage], level: Int) {
+  require curve.permitted(level) == 0s
+
+  claim every length: Duration {
+    if length >= 0s {
+      not repeats_safely(curve, stages + [Stage { level, length }])
+    }
+  } by {
+    cycle = stages + [Stage { level, length }]
+    prove if length >= 0s {
+      trips_in(
+        curve,
+        used_after_runs(curve, Share.nothing(), cycle, Runs { count: 0 }.count),
+        cycle,
+      )
+    }
   }
 }
