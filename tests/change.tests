@@ -110,3 +110,11 @@ test "a table that differs only in its outcome trips at the same time, with the 
   expect monitor.trips_if_repeated(job_of([(1s, 600)]))
     == [PlannedTrip<Text> { after: 2s, table: 0, outcome: "warn", run: 2 }]
 }
+
+test "a repeated sample before a change doesn't alter the trip time" {
+  var plain = monitor_after([table_a()], [(0s, 600)])
+  var repeated = monitor_after([table_a()], [(0s, 600), (8s, 600)])
+  _ = plain.change_table(0, table_b())
+  _ = repeated.change_table(0, table_b())
+  expect plain.trip_time(0) == repeated.trip_time(0)
+}
