@@ -77,7 +77,7 @@ fn main() {
   var monitor = Monitor.new([day])
   _ = monitor.sample(0s, 600)
   _ = monitor.sample(8s, 600)
-  if monitor.change_table(0, night) is some(trip) { Console.print("{trip.outcome} now") }
+  for trip in monitor.change_table(8s, 0, night) { Console.print("{trip.outcome} now") }
   if monitor.next_trip() is some(trip) { Console.print("{trip.outcome} at {trip.at}") }
 }
 ```

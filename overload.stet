@@ -284,6 +284,19 @@ pub fn Monitor.rearm(edit self, table: Size) fails StillOverloaded {
 // `sample` won't return that trip again.
 pub fn Monitor.change_table(
   edit self,
+  at: Duration,
+  table: Size,
+  take replacement: Table<Outcome>,
+) -> List<Trip<Outcome>> fails OutOfOrder {
+  require table < @tables.size
+
+  if @replace_table(table, replacement) is some(trip) { [trip] } else { [] }
+}
+
+// Puts `replacement` in the place of a table, as of the latest sample. Returns the trip if that
+// causes one at once.
+fn Monitor.replace_table(
+  edit self,
   table: Size,
   take replacement: Table<Outcome>,
 ) -> Trip<Outcome>? {

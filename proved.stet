@@ -13,20 +13,18 @@ import ./src/meter { beginning, is_by }
 import ./src/playback { held, waited }
 import ./src/share { Share }
 
-// Repeating a sample moves no trip time. After the next sample, a monitor that saw the repeat is
-// the same as one that didn't, so nothing later can differ either.
+// Repeating a sample moves no trip time, whatever calls came before. After the next sample, a
+// monitor that saw the repeat is the same as one that didn't, so nothing later can differ either.
 pub fn repeating_changes_nothing(
   take plain: Monitor<Int>,
   level: Int,
-  first: Duration,
   repeat: Duration,
   next: Duration,
   next_level: Int,
 ) -> ProofOnly<Bool> {
-  require first <= repeat <= next
-  claim if succeeds { result }
+  require plain.level == level, plain.now <= repeat <= next
+  claim succeeds and result
 
-  _ = plain.sample(first, level)
   var repeated = copy plain
   _ = repeated.sample(repeat, level)
   spec same_times = every table in 0..plain.tables.size {
@@ -36,6 +34,25 @@ pub fn repeating_changes_nothing(
   _ = plain.sample(next, next_level)
   _ = repeated.sample(next, next_level)
   proof_only(same_times and identical(repeated, plain))
+}
+
+// The two are also the same if a change of table comes next.
+pub fn repeating_moves_no_change(
+  take plain: Monitor<Int>,
+  level: Int,
+  repeat: Duration,
+  next: Duration,
+  table: Size,
+  replacement: Table<Int>,
+) -> ProofOnly<Bool> {
+  require plain.level == level, plain.now <= repeat <= next, table < plain.tables.size
+  claim succeeds and result
+
+  var repeated = copy plain
+  _ = repeated.sample(repeat, level)
+  _ = plain.change_table(next, table, replacement)
+  _ = repeated.change_table(next, table, replacement)
+  proof_only(identical(repeated, plain))
 }
 
 // A new monitor that's held at a step's level reports that table's trip after exactly the step's
@@ -91,20 +108,21 @@ pub fn nothing_earns_extra_time(
 // A monitor that's changed before its first sample is the same as one made with the new table.
 pub fn early_change_is_like_new(
   take monitor: Monitor<Int>,
+  at: Duration,
   table: Size,
   replacement: Table<Int>,
 ) -> ProofOnly<Bool> {
   require table < monitor.tables.size, monitor.level is none
-  claim result
+  claim succeeds and result
 
   var tables = copy monitor.tables
   tables[table] = replacement
   made = Monitor.new(tables)
-  caused = monitor.change_table(table, replacement)
-  proof_only(caused is none and identical(monitor, made))
+  trips = monitor.change_table(at, table, replacement)
+  proof_only(trips.is_empty() and identical(monitor, made))
 }
 
-pub type Call = sample(Sample) | rearm(Size) | change(Size, Table<Int>)
+pub type Call = sample(Sample) | rearm(Size) | change(Duration, Size, Table<Int>)
 
 // After any calls on a new monitor, a table has used what its samples add up to, each stretch of
 // time by the table that was in place then. It trips at the first microsecond when an overload has
@@ -116,7 +134,10 @@ pub fn changing_level_trips_on_time(
 ) -> ProofOnly<Bool> {
   require table < tables.size
   require every call in calls { call is not :rearm(position) or position < tables.size }
-  require every call in calls { call is not :change(position, _) or position < tables.size }
+  require every call in calls {
+    call is not :change(_, position, _) or position < tables.size
+  }
+
   claim result
 
   spec var curve = tables[table].curve
@@ -147,8 +168,8 @@ pub fn changing_level_trips_on_time(
           spec armed = spells.size - 1
         }
       }
-      :change(position, replacement) => {
-        _ = monitor.change_table(position, replacement)
+      :change(at, position, replacement) => {
+        _ = monitor.change_table(at, position, replacement) catch _ { continue }
         if position != table { continue }
         if monitor.level is some(level) {
           spec next = Spell { at: monitor.now, level, curve: replacement.curve }

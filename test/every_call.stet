@@ -22,7 +22,7 @@ fn all_calls_work<Outcome: Owned + Copy + Equal>(first: Outcome, second: Outcome
   trips = monitor.sample(10s, 0)
   had_tripped = monitor.has_tripped(0) and monitor.trip_time(0) == 10s
   monitor.rearm(0)
-  _ = monitor.change_table(0, slow)
+  _ = monitor.change_table(10s, 0, slow)
 
   had_tripped
     and forecast?.at == 10s

@@ -16,7 +16,7 @@ fn main() -> u8 {
   started = Clock.monotonic()
   for done in 0..=changes {
     trips.append(monitor.sample(done * 1ms, 600))
-    if monitor.change_table(0, tables[done % 2]) is some(trip) { trips.push(trip) }
+    trips.append(monitor.change_table(done * 1ms, 0, tables[done % 2]))
   }
 
   took = Clock.monotonic() - started

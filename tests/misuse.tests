@@ -21,7 +21,7 @@ fn call(method: Method, position: Size) {
     :has_tripped => _ = monitor.has_tripped(position)
     :trip_time => _ = monitor.trip_time(position)
     :rearm => monitor.rearm(position)
-    :change_table => _ = monitor.change_table(position, table_of([(1, 9s)]))
+    :change_table => _ = monitor.change_table(0s, position, table_of([(1, 9s)]))
   }
 }
 

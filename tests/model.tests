@@ -74,12 +74,12 @@ fn change_both(edit monitor: Monitor<Text>, edit models: List<Model>, now: Int, 
   was_armed = model.tripped_at is none
   if change.plan is some(plan) { model.change(now, plan, outcomes[change.outcome]) }
 
-  caused = monitor.change_table(change.table, model.plan.build(model.outcome))
+  caused = monitor.change_table(now * 1us, change.table, model.plan.build(model.outcome))
   expect caused
     == if was_armed and model.tripped_at is some(at) {
-      Trip<Text> { at: at * 1us, table: change.table, outcome: model.outcome }
+      [Trip<Text> { at: at * 1us, table: change.table, outcome: model.outcome }]
     } else {
-      none
+      []
     }
 }
 

@@ -130,7 +130,7 @@ test "plans go by a table that has just been changed" {
   var rng = random.new(u64(each(0..seeds)))
   var bench = draw_bench(edit rng)
   table = rng.below(bench.monitor.tables.size)
-  _ = bench.monitor.change_table(table, draw_tables(edit rng)[0])
+  _ = bench.monitor.change_table(bench.now, table, draw_tables(edit rng)[0])
 
   job = draw_job(edit rng)
   expect bench.monitor.wait_needed(job) == bench.first_wait(job)

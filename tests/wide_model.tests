@@ -144,8 +144,8 @@ test "a monitor agrees with the model at every scale" (
     if move.change is some(next) {
       is_armed = model.tripped_at is none
       model.change(next.micros(), next.recovery())
-      caused = monitor.change_table(0, next.build())
-      expect caused?.at.micros() == if is_armed { model.tripped_at } else { none }
+      caused = monitor.change_table(now * 1us, 0, next.build())
+      expect caused.first()?.at.micros() == if is_armed { model.tripped_at } else { none }
     }
 
     if move.rearms and model.is_exhausted_at(now) {
