@@ -1,13 +1,14 @@
 # Notes
 
 ## Open questions about the spec
-- Who reports a trip that a change of table causes at once? That happens if the new table permits
-  the present level for 0s, or overloads a rearmed table that has no tolerance left. The ticket
-  doesn't say, and rule 5 needs it reported. For now the change itself returns the trip, so that
-  it isn't held back until the next sample, and no sample returns it again.
+- Should a rearm take a time too? It takes effect at the latest sample, so a repeat just before it
+  can decide whether it's refused, which is an exception to rule 1. Say that a table permits 200 for
+  10s, recovers in 60s, and gets (0s, 600), (10s, 0) and (40s, 600). A rearm then has it trip at
+  45s, but after the repeat (46s, 600) it's refused. For now it stays, as the owner asked.
 
 ## Rules that must always hold
-1. Repeating a sample at an unchanged level never alters the trip time.
+1. Repeating a sample at an unchanged level never alters a trip time, whatever changes of table come
+   before or after it.
 2. Starting fresh, a steady level trips after exactly its listed duration.
 3. Recovery never takes the tolerance used below zero, so a long rest earns no extra time.
 4. Under a changing level, a table trips at the first microsecond when all of its tolerance is used,
@@ -20,7 +21,7 @@
 9. A wait or a rest is never longer than needed: any shorter one ends in a trip.
 10. Asking about a job changes nothing in the monitor.
 11. Changing a table gives no tolerance back, and leaves the other tables alone.
-12. Changing a table to one just like it alters no answer, then or later.
+12. Changing a table to one just like it does just what repeating the sample at that time would.
 13. Nothing in the package stops a program that imports it from being released.
 14. Starting fresh, the planned rest at the given level never ends in a trip.
 
@@ -32,12 +33,10 @@
 - A level that falls at the very instant when the tolerance runs out still trips.
 - Several samples may share a time. The last one's level holds, but any of them trips a step of 0s.
 - Trips that tie are in the order of the tables. A live monitor holds no trip back, though, so two
-  samples at one time may each return part of a tie.
+  samples or changes at one time may each return part of a tie.
 - A table stays tripped until it's rearmed, and reports no later overload until then.
 - The tolerance used stops at the whole, so an hour past a trip recovers as fast as a moment.
 - A table that's rearmed at a safe level with no tolerance left doesn't trip until it's overloaded.
-- A change of table takes effect at the latest sample, even one that only repeated the level. So a
-  repeat before a change moves the change, and rule 1 is about tables that stay as they are.
 - If a new table permits the present level for 0s, that uses up all that was left, as a sample at
   such a level does. Changing back doesn't undo it.
 - A tripped table that's changed keeps its trip time, and isn't reported again with the new outcome.

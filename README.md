@@ -49,7 +49,7 @@ demo/main.stet is a longer example, with recovery and forecasts.
 | `monitor.used(table)` | Gives the fraction of tolerance used, from 0 to 1. |
 | `monitor.has_tripped(table)`, `monitor.trip_time(table)` | Say whether it has tripped, and when it did or will. |
 | `monitor.rearm(table)` | Lets it trip again, keeping what it has used. Fails with `StillOverloaded` if it would trip at once. |
-| `monitor.change_table(table, replacement)` | Puts another table in its place. **It takes effect at the time of the latest sample,** so take a sample first. Returns the trip if the change causes one at once. |
+| `monitor.change_table(at, table, replacement)` | Repeats the latest sample at `at`, and then puts another table in its place. Returns the new trips up to `at`, and fails, as `sample` does. |
 | `replay(tables, samples)` | Returns each table's first trip in a recording, up to its last sample. It never rearms. |
 | `conflicts(layers, margin = 0s)` | Lists the ranges of steady levels at which a later table acts before an earlier one, or less than `margin` after it. **Pass a margin, even `1us`, to catch ties.** |
 
@@ -63,7 +63,7 @@ to about 5 µs for 1,000 steps and 40 µs for 10,000.
 
 ## Changing a table
 Ratings change in service. Any table can take the place of any other, with its own steps, recovery
-and outcome. The time up to the latest sample counts by the old table, and the rest by the new one.
+and outcome. The time up to the change counts by the old table, and the rest by the new one.
 
 ```stet
 import local/overload { Monitor, Recovery, Step, Table }
@@ -76,8 +76,7 @@ fn main() {
   // 8s uses 80% of 10s, which leaves 20% of 20s.
   var monitor = Monitor.new([day])
   _ = monitor.sample(0s, 600)
-  _ = monitor.sample(8s, 600)
-  for trip in monitor.change_table(8s, 0, night) { Console.print("{trip.outcome} now") }
+  for trip in monitor.change_table(8s, 0, night) { Console.print("{trip.outcome} at {trip.at}") }
   if monitor.next_trip() is some(trip) { Console.print("{trip.outcome} at {trip.at}") }
 }
 ```
@@ -86,13 +85,17 @@ slow at 12s
 ```
 - The fraction of tolerance used carries over exactly. A table that has tripped stays so until it's
   rearmed.
-- **Act on the trip that a change returns,** since no sample returns it again. There's one if the
-  new table permits the present level for `0s`, or overloads a rearmed table that has nothing left.
+- The present level holds up to the change, for every table, and that becomes the time of the latest
+  sample. A monitor with no sample ignores the time, and is as though it had been made that way.
+- **Act on the trips that a change returns,** since no sample returns them again. A table that runs
+  out by then, even at that very instant, trips with its old outcome. The change itself trips a
+  table, with the new outcome, if it permits the present level for `0s`, or overloads a rearmed
+  table that has nothing left.
 - A change may move the next trip, so reset your timer, and ask again about any job.
 
-A change takes under a microsecond while the same few tables take turns. The exact sums grow with
-each unrelated duration that's visited, until the table has used nothing or everything. After 10,000
-such durations a change takes about 60 µs, and after 100,000 about 0.5 ms.
+A change takes under a microsecond more than a sample while the same few tables take turns. The
+exact sums grow with each unrelated duration that's visited, until the table has used nothing or
+everything. After 10,000 such durations a change takes about 60 µs, and after 100,000 about 0.5 ms.
 
 ## Planning a job
 A job is a list of stages, each a level held for a length of time. Ask about it before it runs:
@@ -158,24 +161,25 @@ of such durations, to about 0.1 s for 1,000 and 15 s for 10,000.
   trip again until it's rearmed.
 - On a new monitor, a steady level trips after exactly its listed duration. Nothing that came
   before, even a long rest, lets a level last longer than that.
-- Repeating a sample at an unchanged level never alters a trip time, unless you then rearm or change
-  a table before the next sample. Those take effect at the latest sample, which is now the repeat.
+- Repeating a sample at an unchanged level never alters a trip time, whatever changes of table come
+  before or after it. That leaves out a rearm straight after the repeat, since a rearm takes effect
+  at the latest sample.
 
 **Calls.**
 - `Table.new` and `Job.new` refuse just what NOTES.md says they do, and keep what they're given.
-- `sample` returns each new trip once, unless `change_table` has already returned it.
+- `sample` and `change_table` return just the trips that are new by their time, each once.
 - `replay` returns the first trip of each table that trips by the last sample.
-- `sample` and `replay` fail only if time goes back. A failed `sample` changes nothing.
+- `sample`, `change_table` and `replay` fail just when time goes back, and then change nothing.
 - `next_trip` gives the trip that `sample` will return next, if the level holds and no table is
   changed or rearmed.
 - `rearm` keeps the tolerance used and leaves the other tables alone. It fails only for a tripped
   table that's overloaded and has no tolerance left, and then changes nothing.
 - `change_table` gives no tolerance back, and leaves the other tables alone. The fraction used
   carries over exactly, unless the new table permits the present level for 0s, which uses it all.
-- A tripped table that's changed keeps its trip time. If a change trips a table that hadn't tripped,
-  it returns that trip, with the new outcome. Otherwise it returns none.
-- Changing a table to an equal one leaves the whole monitor as it was. A monitor that's changed
-  before its first sample is the same as one that was made with the new table.
+- A table that runs out by the time of its change keeps that trip time, and the trip has the old
+  outcome. A new table never trips before it's in place.
+- Changing a table to an equal one does just what a repeated sample does. A monitor that's changed
+  before its first sample is the same as one that was made with the new table, whatever the time.
 - For every pair of layers, `conflicts` covers exactly the steady levels at which the backup trips
   and the primary doesn't trip at least `margin` sooner, if both start fresh. So with no margin, a
   tie isn't a conflict. Each range quotes the durations that hold throughout it.

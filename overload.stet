@@ -276,12 +276,13 @@ pub fn Monitor.rearm(edit self, table: Size) fails StillOverloaded {
   @meters[table] = meter
 }
 
-// Puts `replacement` in the place of a table, as of the latest sample. The time up to then counts
-// by the old table, and the time from then on by the new one. The fraction of tolerance used
-// carries over exactly, and a table that has tripped stays so until it's rearmed.
+// Repeats the latest sample at `at`, and then puts `replacement` in the place of a table. So the
+// time up to then counts by the old table, and the time from then on by the new one. The fraction
+// of tolerance used carries over exactly, and a table that has tripped stays so until it's rearmed.
+// A monitor with no sample ignores `at`, and is as though it had been made with the new table.
 //
-// Returns the trip if the change causes one at once, as a step of 0s at the present level does.
-// `sample` won't return that trip again.
+// Returns the new trips up to and including `at`, as `sample` does. They include any that the
+// change causes at once, as a step of 0s at the present level does.
 pub fn Monitor.change_table(
   edit self,
   at: Duration,
@@ -289,69 +290,91 @@ pub fn Monitor.change_table(
   take replacement: Table<Outcome>,
 ) -> List<Trip<Outcome>> fails OutOfOrder {
   require table < @tables.size
-
-  if @replace_table(table, replacement) is some(trip) { [trip] } else { [] }
-}
-
-// Puts `replacement` in the place of a table, as of the latest sample. Returns the trip if that
-// causes one at once.
-fn Monitor.replace_table(
-  edit self,
-  table: Size,
-  take replacement: Table<Outcome>,
-) -> Trip<Outcome>? {
-  require table < @tables.size
   spec before = old self
   spec curve = before.tables[table].curve
+  spec used = before.meters[table].share_at(curve, at)
 
   claim never panics except ["deep recursion"]
-  claim @tables.size == before.tables.size and identical(@tables[table], replacement)
-  claim @now == before.now and @level == before.level
-  claim if @level is some(level) {
-    before.meters[table].rerated(curve, replacement.curve, @now, level) returns _
+  claim fails == (before.level is not none and at < before.now)
+  claim if fails { identical(self, before) }
+  claim @tables.size == before.tables.size and @level == before.level
+  claim if succeeds { identical(@tables[table], replacement) }
+  claim if succeeds and @level is some(level) {
+    @now == at
+      and before.meters[table].rerated(curve, replacement.curve, at, level) returns _
       and identical(
         @meters[table],
-        before.meters[table].rerated(curve, replacement.curve, @now, level),
+        before.meters[table].rerated(curve, replacement.curve, at, level),
       )
   }
 
-  // The fraction used carries over exactly, and only a step of 0s then uses more at once.
-  claim if @level is some(level) and replacement.permitted(level) == 0s {
-    @share_used(table).is_whole()
-  } else {
-    @share_used(table).is_same(before.share_used(table))
+  // The fraction used by then carries over exactly, and only a step of 0s then uses more at once.
+  claim if succeeds {
+    if @level is some(level) and replacement.permitted(level) == 0s {
+      @share_used(table).is_whole()
+    } else {
+      @share_used(table).is_same(used)
+    }
   }
 
-  // No tolerance is given back, and no other table is touched.
-  claim @share_used(table).is_at_least(before.share_used(table))
+  // No tolerance is given back, and every other table goes on as it was.
+  claim if succeeds { @share_used(table).is_at_least(used) }
   claim every other in 0..@tables.size {
     other == table
       or identical(@tables[other], before.tables[other])
         and identical(@meters[other], before.meters[other])
   }
 
-  // A table just like the old one leaves the whole monitor as it was, so no answer can differ.
-  claim if identical(replacement, before.tables[table]) {
-    result is none and identical(self, before)
+  // A trip that's due by then stands, and the new table can't trip before it's in place.
+  claim if before.meters[table].has_tripped(at) {
+    @trip_time(table) == before.trip_time(table)
+  } else if @trip_time(table) is some(time) {
+    time >= at
   }
 
-  // A trip that has happened stands, and a new one is returned.
-  claim if before.has_tripped(table) { @trip_time(table) == before.trip_time(table) }
-  claim (result is not none) == newly_tripped(table, before, self)
-  claim if result is some(trip) {
-    trip.table == table and trip.at == @now and is_new_trip(trip, before, self)
+  // Exactly the new trips are returned, once each, earliest first and then by table. Only one that
+  // wasn't due anyway has the new outcome.
+  claim if succeeds {
+    every trip in result {
+      newly_tripped(trip.table, before, self)
+        and @trip_time(trip.table) == trip.at
+        and if before.meters[trip.table].has_tripped(at) {
+          identical(trip.outcome, before.tables[trip.table].outcome)
+        } else {
+          trip.table == table and trip.at == at and identical(trip.outcome, replacement.outcome)
+        }
+    }
   }
 
+  claim if succeeds {
+    every index in 0..@tables.size {
+      result.count(trip => trip.table == index)
+        == if newly_tripped(index, before, self) { 1 } else { 0 }
+    }
+  }
+
+  claim if succeeds {
+    every i in 1..result.size { is_before(result[i - 1], result[i]) }
+  }
+
+  level = @level else {
+    @tables[table] = replacement
+    return []
+  }
+
+  var trips = @sample(at, level)
   had_tripped = @has_tripped(table)
-  if @level is some(level) {
-    edit meter = @meters[table]
-    meter = meter.rerated(@tables[table].curve, replacement.curve, @now, level)
-    proof starts_from(meter, replacement.curve, @now, before.share_used(table))
+  edit meter = @meters[table]
+  meter = meter.rerated(@tables[table].curve, replacement.curve, at, level)
+  proof starts_from(meter, replacement.curve, at, used)
+  @tables[table] = replacement
+
+  if not had_tripped and @has_tripped(table) {
+    trips.push(Trip { at, table, outcome: @tables[table].outcome })
+    trips.sort_by(trip => (trip.at, trip.table))
   }
 
-  @tables[table] = replacement
-  if had_tripped or not @has_tripped(table) { return none }
-  Trip { at: @now, table, outcome: @tables[table].outcome }
+  trips
 }
 
 // Returns the shortest wait, from the latest sample, after which a job can run with no trip in the

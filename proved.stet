@@ -122,6 +122,22 @@ pub fn early_change_is_like_new(
   proof_only(trips.is_empty() and identical(monitor, made))
 }
 
+// A change to a table just like the old one does just what a repeat of the sample does.
+pub fn equal_change_is_a_repeat(
+  take changed: Monitor<Int>,
+  level: Int,
+  at: Duration,
+  table: Size,
+) -> ProofOnly<Bool> {
+  require changed.level == level, changed.now <= at, table < changed.tables.size
+  claim succeeds and result
+
+  var repeated = copy changed
+  expected = repeated.sample(at, level)
+  trips = changed.change_table(at, table, changed.tables[table])
+  proof_only(identical(changed, repeated) and trips == expected)
+}
+
 pub type Call = sample(Sample) | rearm(Size) | change(Duration, Size, Table<Int>)
 
 // After any calls on a new monitor, a table has used what its samples add up to, each stretch of
@@ -170,14 +186,19 @@ pub fn changing_level_trips_on_time(
       }
       :change(at, position, replacement) => {
         _ = monitor.change_table(at, position, replacement) catch _ { continue }
-        if position != table { continue }
+        spec next_curve = if position == table { replacement.curve } else { curve }
         if monitor.level is some(level) {
-          spec next = Spell { at: monitor.now, level, curve: replacement.curve }
-          proof follows_change(before, monitor.meters[table], curve, spells, armed, next)
+          spec next = Spell { at, level, curve: next_curve }
+          proof if position == table {
+            follows_change(before, monitor.meters[table], curve, spells, armed, next)
+          } else {
+            follows_sample(before, monitor.meters[table], spells, armed, next)
+          }
+
           spec spells = spells + [next]
         }
 
-        spec curve = replacement.curve
+        spec curve = next_curve
       }
     }
   }

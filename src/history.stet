@@ -10,7 +10,7 @@ import ./share { Share, same_after, same_are_whole_together, same_is_transitive 
 pub data Sample { at: Duration, level: Int }
 
 // From `at` until the next spell, the level is `level` and counts by `curve`. Each sample begins a
-// spell, and so does each change of table, with the time and level of the one before.
+// spell, and so does each change of table, with the level of the one before.
 pub data Spell { at: Duration, level: Int, curve: Curve }
 
 pub spec fn Spell.permitted(self) -> Duration? { @curve.permitted(@level) }

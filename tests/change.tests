@@ -1,4 +1,4 @@
-import overload { Monitor, PlannedTrip, StillOverloaded, Table, Trip }
+import overload { Monitor, OutOfOrder, PlannedTrip, StillOverloaded, Table, Trip }
 import random { Rng }
 import ./helpers { job_of, monitor_after, one_step, table_of }
 
@@ -96,11 +96,12 @@ test "a change can put a trip past the largest Duration, and bring it back" {
   expect monitor.change_table(longest - 5s, 0, table_a()) == [] and monitor.trip_time(0) == longest
 }
 
-test "the same steps in another order leave a monitor as it was" {
+test "the same steps in another order do just what a repeat does" {
   rows = [(110, 9s), (150, 7s), (600, 0s)]
-  plain = monitor_after([table_of(rows)], [(0s, 110), (3s, each(0, 110, 150, 600)), (4s, 150)])
+  var plain = monitor_after([table_of(rows)], [(0s, 110), (3s, each(0, 110, 150, 600)), (4s, 150)])
   var changed = copy plain
-  expect changed.change_table(4s, 0, table_of(rows.reversed())) == []
+  at = each(4s, 5s, 1h)
+  expect changed.change_table(at, 0, table_of(rows.reversed())) == plain.sample(at, 150)
   expect changed == plain
 }
 
@@ -112,12 +113,37 @@ test "a table that differs only in its outcome trips at the same time, with the 
     == [PlannedTrip<Text> { after: 2s, table: 0, outcome: "warn", run: 2 }]
 }
 
-test "a repeated sample before a change doesn't alter the trip time" {
-  var plain = monitor_after([table_a()], [(0s, 600)])
-  var repeated = monitor_after([table_a()], [(0s, 600), (8s, 600)])
-  _ = plain.change_table(8s, 0, table_b())
-  _ = repeated.change_table(8s, 0, table_b())
-  expect plain.trip_time(0) == repeated.trip_time(0)
+test "a change takes effect at its own time, whether or not the sample was repeated" {
+  var monitor = monitor_after([table_a()], [(0s, 600)])
+  if each(none, some(4s), some(8s)) is some(at) { _ = monitor.sample(at, 600) }
+  expect monitor.change_table(8s, 0, table_b()) == []
+  expect monitor.used(0) == 0.8 and monitor.next_trip() == trip("slow", 12s)
+
+  before = copy monitor
+  expect monitor.sample(7s, 0) fails refusal and refusal == OutOfOrder { at: 7s, previous: 8s }
+  expect monitor.change_table(7s, 0, table_a()) fails refusal
+    and refusal == OutOfOrder { at: 7s, previous: 8s }
+  expect monitor == before
+}
+
+test "a new table doesn't count the time before it was in place" {
+  var monitor = monitor_after([table_a()], [(0s, 150)])
+  expect monitor.change_table(1h, 0, one_step(100, 100s, 60s)) == []
+  expect monitor.next_trip() == trip("stop", 3700s)
+}
+
+test "a change returns the trips that were due, even at that instant, with their old outcomes" {
+  var monitor = monitor_after([table_a(), table_a()], [(0s, 600)])
+  expect monitor.change_table(each(15s, 10s), 0, table_b())
+    == [trip("stop", 10s), trip("stop", 10s, table: 1)]
+  expect monitor.sample(30s, 0) == []
+}
+
+test "a trip that a change causes ties with one that was due, in the order of the tables" {
+  var monitor = monitor_after([table_b(), table_a()], [(0s, 600)])
+  expect monitor.change_table(10s, 0, one_step(200, 0s, 60s, "cut"))
+    == [trip("cut", 10s), trip("stop", 10s, table: 1)]
+  expect monitor.sample(30s, 0) == []
 }
 
 // Durations are a few microseconds, so that calls often come at the very instant of a trip.

@@ -66,21 +66,38 @@ fn in_order(times: [(Duration, Size)], models: [Model]) -> List<Trip<Text>> {
 
 type Position = Int where 0 <= it <= 2
 
-// A change with no plan is to a table just like the one that's there.
-data Change { table: Position, plan: Plan?, outcome: Position }
+// A change comes after a wait of its own. One with no plan is to a table just like the one that's
+// there.
+data Change { wait: Micros, table: Position, plan: Plan?, outcome: Position }
 
-fn change_both(edit monitor: Monitor<Text>, edit models: List<Model>, now: Int, change: Change) {
-  edit model = models[change.table]
-  was_armed = model.tripped_at is none
-  if change.plan is some(plan) { model.change(now, plan, outcomes[change.outcome]) }
+// Returns the time of the change.
+fn change_both(
+  edit monitor: Monitor<Text>,
+  edit models: List<Model>,
+  start: Int,
+  change: Change,
+) -> Int {
+  now = start + change.wait
+  var expected = List<Trip<Text>>()
+  for table, edit model in models {
+    was_armed = model.tripped_at is none
+    for tick in 1..=change.wait { model.tick(start + tick) }
 
-  caused = monitor.change_table(now * 1us, change.table, model.plan.build(model.outcome))
-  expect caused
-    == if was_armed and model.tripped_at is some(at) {
-      [Trip<Text> { at: at * 1us, table: change.table, outcome: model.outcome }]
-    } else {
-      []
+    var outcome = model.outcome
+    if table == change.table and change.plan is some(plan) {
+      if model.tripped_at is none { outcome = outcomes[change.outcome] }
+      model.change(now, plan, outcomes[change.outcome])
     }
+
+    if was_armed and model.tripped_at is some(at) {
+      expected.push(Trip { at: at * 1us, table, outcome })
+    }
+  }
+
+  changed = models[change.table]
+  expect monitor.change_table(now * 1us, change.table, changed.plan.build(changed.outcome))
+    == expected.sorted_by(trip => (trip.at, trip.table))
+  now
 }
 
 fn expect_agreement(monitor: Monitor<Text>, models: [Model], now: Int) {
@@ -105,7 +122,7 @@ test "a monitor agrees with the model" (plans: [Plan; 3], moves: List<Move>) {
   var now = -5
 
   for (early_change, wait, level, late_change, to_rearm) in moves {
-    if early_change is some(change) { change_both(edit monitor, edit models, now, change) }
+    if early_change is some(change) { now = change_both(edit monitor, edit models, now, change) }
     expect_agreement(monitor, models, now)
 
     was_armed = models.map(model => model.tripped_at is none)
@@ -122,7 +139,7 @@ test "a monitor agrees with the model" (plans: [Plan; 3], moves: List<Move>) {
 
     expect monitor.sample(now * 1us, level) == in_order(expected, models)
 
-    if late_change is some(change) { change_both(edit monitor, edit models, now, change) }
+    if late_change is some(change) { now = change_both(edit monitor, edit models, now, change) }
     if to_rearm is some(index) {
       if models[index].used == whole and models[index].permitted() is not none {
         expect monitor.rearm(index) fails refusal and refusal == StillOverloaded { table: index }

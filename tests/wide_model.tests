@@ -91,12 +91,13 @@ fn Model.change(edit self, durations: [Int], recovery: Recovery) {
 type Nudge = Int where -1 <= it <= 1
 
 // A wait of any size seldom ends partway to a trip, so the other kinds are measured by the table.
-type Wait = any_size(Amount) | toward_trip(u8) | around_trip(Nudge) | toward_fresh(u8)
+type Wait = at_once | any_size(Amount) | toward_trip(u8) | around_trip(Nudge) | toward_fresh(u8)
 
 fn Model.end_of(self, wait: Wait) -> Int {
   to_trip = (@trip_time() else @now) - @now
   to_fresh = @used.div_rem_floor(@regained_per_micro)?.quotient.to_int() else 0
   micros = match wait {
+    :at_once => 0
     :any_size(amount) => amount.value()
     :toward_trip(part) => to_trip / (Int(part) % 7 + 2)
     :around_trip(nudge) => to_trip + nudge
@@ -106,7 +107,7 @@ fn Model.end_of(self, wait: Wait) -> Int {
   @now + micros.clamp(0, last_micro - @now)
 }
 
-data Move { wait: Wait, level: Level, change: Plan?, rearms: Bool }
+data Move { wait: Wait, level: Level, change: (Wait, Plan)?, rearms: Bool }
 data Plan { durations: [Amount; 3], has_instant_step: Bool, percent: Amount?, per: Amount }
 
 fn Plan.micros(self) -> List<Int> {
@@ -133,7 +134,7 @@ test "a monitor agrees with the model at every scale" (
 
   for move in moves {
     was_armed = model.tripped_at is none
-    now = model.end_of(move.wait)
+    var now = model.end_of(move.wait)
     model.wait_until(now)
     model.level = move.level
     model.wait_until(now)
@@ -141,11 +142,13 @@ test "a monitor agrees with the model at every scale" (
     trips = monitor.sample(now * 1us, move.level)
     expect trips.first()?.at.micros() == if was_armed { model.tripped_at } else { none }
 
-    if move.change is some(next) {
+    if move.change is some((wait, next)) {
       is_armed = model.tripped_at is none
+      now = model.end_of(wait)
+      model.wait_until(now)
       model.change(next.micros(), next.recovery())
-      caused = monitor.change_table(now * 1us, 0, next.build())
-      expect caused.first()?.at.micros() == if is_armed { model.tripped_at } else { none }
+      shown = monitor.change_table(now * 1us, 0, next.build())
+      expect shown.first()?.at.micros() == if is_armed { model.tripped_at } else { none }
     }
 
     if move.rearms and model.is_exhausted_at(now) {

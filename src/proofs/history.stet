@@ -72,7 +72,7 @@ pub proof fn follows_change(
   next: Spell,
 ) {
   require follows(before, curve, spells, armed), armed <= spells.size
-  require spells.last() is some(last) and last.at == next.at
+  require spells.last() is some(last) and last.at <= next.at
   require before.rerated(curve, next.curve, next.at, next.level) returns _
   require identical(after, before.rerated(curve, next.curve, next.at, next.level))
   claim follows(after, next.curve, spells + [next], armed)
