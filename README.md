@@ -152,6 +152,19 @@ The time that a question takes doesn't grow with the wait or the number of runs.
 unrelated durations and ten tables, each takes about 2 ms. That grows with the square of the number
 of such durations, to about 0.1 s for 1,000 and 15 s for 10,000.
 
+## Limits
+- **A monitor can't be saved, so a restart gives all tolerance back.** To carry on, log each sample,
+  change and rearm that succeeds, and make those calls again, in order, on a new monitor of the
+  first tables. That returns the old trips again too. Count times from an origin that outlasts the
+  restart, which `Clock.monotonic()` may not. Or else keep the load off after a restart, for as long
+  as the slowest table takes to recover fully.
+- **One sample with a time far in the future makes the true ones after it fail** with `OutOfOrder`,
+  so no overload is seen until that time. A change of table does the same. Check a time from outside
+  against your own clock before you pass it, and treat `OutOfOrder` as an alarm. To get going again,
+  go back to a copy of the monitor from before the bad time, or rebuild it from your log without it.
+- **A recording that ends in an overload needs a closing sample to show its trip,** since `replay`
+  stops at the last sample. Repeat the last level at the time when the recording ended.
+
 ## What's proved
 **Counting.** src/share.stet and src/history.stet state the rules in plain fractions.
 - After any samples, rearms and changes, the tolerance used is exactly what the overloads have taken
@@ -208,6 +221,7 @@ fractions don't grow with the number of samples, or of changes among the same ta
 also tested against two models, which change tables too. One takes a microsecond at a time, and the
 other draws durations and waits of every size up to 36,000 years. Plans are also tested against a
 monitor that tries each wait or rest in turn. The speed of plans and changes is only tested, by the
-scripts in test/.
+scripts in test/. So is that a program which imports the package can be released: test/release.sh
+releases each example above, and a program that makes every call.
 
 **Checked at run time:** a table's position and a margin's sign. A bad one panics, which is tested.
