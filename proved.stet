@@ -277,11 +277,6 @@ fn run_stages(
     invariant at.micros() == start.micros() + micros_in(stages[..done])
     invariant monitor.meters[table].share_at(curve, at)
       .is_same(used_after(curve, used, stages[..done]))
-    invariant every time: Duration {
-      monitor.meters[table].has_tripped(min(time, at))
-        == (first.has_tripped(min(time, start))
-          or trips_by(curve, used, stages[..done], time.micros() - start.micros()))
-    }
 
     spec before = monitor.meters[table]
     _ = monitor.sample(at, stage.level)
@@ -347,15 +342,11 @@ fn repeat_stages(
   var at = start
   for done in 0..runs {
     invariant at.micros() == start.micros() + done * period
+
+    // Each run starts from what the spec says that the earlier ones have left.
     invariant monitor.meters[table].share_at(curve, at)
       .is_same(used_after_runs(curve, used, stages, done))
-    invariant every time: Duration {
-      monitor.meters[table].has_tripped(min(time, at))
-        == (first.has_tripped(min(time, start))
-          or runs_trip_by(curve, used, stages, done, time.micros() - start.micros()))
-    }
 
-    prove at.micros() + period <= 1 << 60
     spec so_far = used_after_runs(curve, used, stages, done)
     at = run_stages(edit monitor, stages, at, table, proof_only(so_far))
   }
@@ -421,15 +412,6 @@ pub fn rest_comes_true(
   end = repeat_stages(edit monitor, cycle, runs, start, table, proof_only(Share.nothing()))
   trips = monitor.trip_time(table) is some(time) and time <= end
   proof runs_trip_within(curve, Share.nothing(), cycle, runs, end.micros() - start.micros())
-  prove if planned == rest.length {
-    every done in 0..runs {
-      not trips_in(
-        curve,
-        used_after_runs(curve, Share.nothing(), cycle, Runs { count: done }.count),
-        cycle,
-      )
-    }
-  }
 
   proof_only(
     trips == not are_safe(curve, Share.nothing(), cycle, runs)

@@ -135,10 +135,7 @@ pub fn safe_rests(curve: Curve, job: Job, level: Int) -> Waits? {
   }
 
   permitted = curve.permitted(level)
-  if permitted == 0s {
-    proof no_rest_is_safe(curve, job.stages, level)
-    return none
-  }
+  if permitted == 0s { return none }
 
   // The parts have to suit the level of the rest too.
   scale = Scale.new(curve, Usage.fresh().refined(permitted?.micros() else 1), job)

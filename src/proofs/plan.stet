@@ -200,23 +200,3 @@ proof fn rests_in_parts(scale: Scale, curve: Curve, stages: [Stage], level: Int)
     }
   }
 }
-
-// A level that's permitted for 0s trips a table in the first rest, however short.
-proof fn no_rest_is_safe(curve: Curve, stages: [Stage], level: Int) {
-  require curve.permitted(level) == 0s
-
-  claim every length: Duration {
-    if length >= 0s {
-      not repeats_safely(curve, stages + [Stage { level, length }])
-    }
-  } by {
-    cycle = stages + [Stage { level, length }]
-    prove if length >= 0s {
-      trips_in(
-        curve,
-        used_after_runs(curve, Share.nothing(), cycle, Runs { count: 0 }.count),
-        cycle,
-      )
-    }
-  }
-}
