@@ -85,8 +85,8 @@ slow at 12s
 ```
 - The fraction of tolerance used carries over exactly. A table that has tripped stays so until it's
   rearmed.
-- The present level holds up to the change, for every table, and that becomes the time of the latest
-  sample. A monitor with no sample ignores the time, and is as though it had been made that way.
+- The present level holds up to the change, for every table, and the change then counts as the latest
+  sample. A monitor with no sample ignores the time, and is as though made with the new table.
 - **Act on the trips that a change returns,** since no sample returns them again. A table that runs
   out by then, even at that very instant, trips with its old outcome. The change itself trips a
   table, with the new outcome, if it permits the present level for `0s`, or overloads a rearmed

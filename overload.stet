@@ -55,7 +55,7 @@ pub fn Table.permitted(self, level: Int) -> Duration? { @curve.permitted(level) 
 // `table` is the position of the table in the list that you gave.
 pub data Trip<Outcome: Owned + Copy> { at: Duration, table: Size, outcome: Outcome }
 
-// A sample was earlier than the one before it.
+// A sample or a change of table was earlier than the latest sample.
 pub data OutOfOrder { at: Duration, previous: Duration }
 
 OutOfOrder is Shown {

@@ -2,7 +2,7 @@
 // its proofs, and the package's users can't import it.
 import ./overload { Job, Monitor, Stage, Table, rest_needed }
 import ./src/course {
-  Runs, are_safe, runs_trip_by, runs_trip_within, trips_by, trips_in, trips_within, used_after,
+  are_safe, runs_trip_by, runs_trip_within, trips_by, trips_in, trips_within, used_after,
   used_after_runs,
 }
 import ./src/history {
