@@ -48,7 +48,7 @@ demo/main.stet is a longer example, with recovery and forecasts.
 | `monitor.next_trip()` | Says what trips next if the level holds, so that you can set a timer. |
 | `monitor.used(table)` | Gives the fraction of tolerance used, from 0 to 1. |
 | `monitor.has_tripped(table)`, `monitor.trip_time(table)` | Say whether it has tripped, and when it did or will. |
-| `monitor.rearm(table)` | Lets it trip again, keeping what it has used. Fails with `StillOverloaded` if it would trip at once. |
+| `monitor.rearm(table)` | Lets it trip again, keeping what it has used. Fails with `StillOverloaded` if it would trip at once. **Take a sample first.** A rearm takes no time of its own, and takes effect at the latest sample, so one that follows a repeat is a later rearm, and may be refused. |
 | `monitor.change_table(at, table, replacement)` | Repeats the latest sample at `at`, and then puts another table in its place. Returns the new trips up to `at`, and fails, as `sample` does. |
 | `replay(tables, samples)` | Returns each table's first trip in a recording, up to its last sample. It never rearms. |
 | `conflicts(layers, margin = 0s)` | Lists the ranges of steady levels at which a later table acts before an earlier one, or less than `margin` after it. **Pass a margin, even `1us`, to catch ties.** |
@@ -179,7 +179,8 @@ of such durations, to about 0.1 s for 1,000 and 15 s for 10,000.
   at the latest sample.
 
 **Calls.**
-- `Table.new` and `Job.new` refuse just what NOTES.md says they do, and keep what they're given.
+- `Table.new` refuses just the tables that NOTES.md lists, and `Job.new` just the jobs that are
+  described above. Both keep what they're given.
 - `sample` and `change_table` return just the trips that are new by their time, each once.
 - `replay` returns the first trip of each table that trips by the last sample.
 - `sample`, `change_table` and `replay` fail just when time goes back, and then change nothing.
