@@ -146,6 +146,15 @@ test "a trip that a change causes ties with one that was due, in the order of th
   expect monitor.sample(30s, 0) == []
 }
 
+test "plans count from a change, as they do from a sample" {
+  var monitor = monitor_after([table_a()], [(0s, 600)])
+  expect monitor.change_table(8s, 0, table_b()) == []
+  job = job_of([(5s, 600), (12s, 90)])
+  expect monitor.wait_needed(job) is none
+  expect monitor.trips_if_repeated(job)
+    == [PlannedTrip<Text> { after: 4s, table: 0, outcome: "slow", run: 1 }]
+}
+
 // Durations are a few microseconds, so that calls often come at the very instant of a trip.
 fn draw_table(edit rng: Rng) -> Table<Text> {
   (permitted, recovers_in) = (rng.below(12) * 1us, (1 + rng.below(12)) * 1us)

@@ -35,3 +35,10 @@ test "the extreme levels and durations are checked too" {
     == [(Int.min_value(), some(Int.min_value())), (Int.max_value(), none)]
   expect report([primary, primary], longest).size == 1
 }
+
+test "conflicts are split at each step, even where both durations stay the same" {
+  expect report([table_of([(200, 10s)]), table_of([(200, 5s), (300, 5s)])]) == [
+    "at 200 to 299, backup 1 acts after 5s and primary 0 acts after 10s",
+    "at 300 and above, backup 1 acts after 5s and primary 0 acts after 10s",
+  ]
+}

@@ -1,5 +1,5 @@
-import overload { Monitor, OutOfOrder, Recovery, Sample, StillOverloaded, Trip, replay }
-import ./helpers { table_of }
+import overload { Monitor, OutOfOrder, Recovery, Sample, StillOverloaded, Table, Trip, replay }
+import ./helpers { job_of, monitor_after, one_step, table_of }
 
 const longest = Duration.from_seconds(Int.max_value())
 
@@ -190,4 +190,43 @@ test "a refused call says why" {
   expect too_early == "a sample at 9s came after one at 10s"
   expect monitor.rearm(0) fails refusal
     and "{refusal}" == "table 0 is still overloaded, and would trip again at once"
+}
+
+test "a rearm takes effect at the latest sample, so one after a late repeat is refused" {
+  samples = [(0s, 600), (10s, 0), (40s, 600)]
+  var monitor = monitor_after([one_step(200, 10s, 60s)], samples)
+  var late = copy monitor
+  if each(false, true) { expect monitor.sample(44s, 600) == [] }
+  expect monitor.rearm(0) succeeds
+  expect monitor.sample(46s, 600) == stop_at(45s)
+
+  expect late.sample(45s, 600) == []
+  expect late.rearm(0) fails StillOverloaded { table: 0 }
+  expect late.trip_time(0) == 10s
+}
+
+test "two samples at one time may each return part of a tie" {
+  tables = [one_step(700, 0s, 60s, "cut"), one_step(200, 10s, 60s)]
+  cut = Trip<Text> { at: 10s, table: 0, outcome: "cut" }
+  stop = Trip<Text> { at: 10s, table: 1, outcome: "stop" }
+  var together = monitor_after(tables, [(0s, 600)])
+  var apart = copy together
+  expect together.sample(10s, 700) == [cut, stop]
+  expect apart.sample(10s, 600) == [stop]
+  expect apart.sample(10s, 700) == [cut]
+}
+
+test "a copy from before a time far in the future still takes the true ones" {
+  var monitor = monitor_after([one_step(200, 10s, 60s)], [(0s, 0)])
+  var saved = copy monitor
+  expect monitor.sample(1000h, 0) == []
+  expect monitor.sample(1s, 600) fails OutOfOrder { at: 1s, previous: 1000h }
+  expect saved.sample(1s, 600) == [] and saved.next_trip()?.at == 11s
+}
+
+test "a monitor with no tables never trips, but still keeps the time" {
+  var monitor = Monitor.new(List<Table<Text>>())
+  expect monitor.sample(5s, 600) == [] and monitor.next_trip() is none
+  expect monitor.sample(4s, 600) fails OutOfOrder { at: 4s, previous: 5s }
+  expect monitor.trips_if_repeated(job_of([(5s, 600), (12s, 90)])) == []
 }

@@ -37,3 +37,10 @@ test "a refusal says what's wrong, and names the step" {
   expect refusal([(1, 1s)], -1)
     == "recovery needs a percent of 0 or more, per a time of more than 0s"
 }
+
+test "a table with two faults is refused for the one that's checked first" {
+  negative = Recovery { percent: -1, per: 1m }
+  expect table_of([], negative) fails :no_steps
+  expect table_of([(200, -1s)], negative) fails :invalid_recovery
+  expect table_of([(200, 1s), (200, -1s)]) fails :negative_duration(200)
+}

@@ -65,3 +65,13 @@ test "a wait that's longer than the largest duration is never, whatever the time
   expect monitor.wait_needed(job_of([(50.5s, 600)])) == longest / 2 + 1us
   expect monitor.wait_needed(job_of([(each(51s, 99s), 600)])) is none
 }
+
+test "under an overload a job soon stops fitting, but time past the trip adds no wait" {
+  job = job_of([(5s, 600), (12s, 90)])
+  var monitor = monitor_after([relay()], [(0s, 600), (4s, 600)])
+  expect monitor.wait_needed(job) == 0s
+  _ = monitor.sample(5s, 600)
+  expect monitor.wait_needed(job) is none
+  _ = monitor.sample(each(1h, 10s), 0)
+  expect monitor.wait_needed(job) == 30.000001s
+}
