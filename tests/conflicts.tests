@@ -1,20 +1,20 @@
 import overload { Table, conflicts }
-import ./helpers { table_of }
+import ./helpers { longest, table_of }
 
 fn report(layers: [Table<Text>], margin: Duration = 0s) -> List<Text> {
   conflicts(layers, margin).map(conflict => "{conflict}")
 }
 
 test "layers that act in order have no conflicts" {
-  relay = table_of([(110, 60s), (200, 5s)])
-  expect report([relay, table_of([(150, 90s), (300, 6s)])]) == []
-  expect report([relay]) == [] and report([]) == []
+  primary = table_of([(110, 60s), (200, 5s)])
+  expect report([primary, table_of([(150, 90s), (300, 6s)])]) == []
+  expect report([primary]) == [] and report([]) == []
 }
 
 test "each range where the backup is faster is found" {
-  relay = table_of([(110, 60s), (200, 5s)])
-  breaker = table_of([(100, 90s), (180, 30s), (900, 0s)])
-  expect report([relay, breaker]) == [
+  primary = table_of([(110, 60s), (200, 5s)])
+  backup = table_of([(100, 90s), (180, 30s), (900, 0s)])
+  expect report([primary, backup]) == [
     "at 100 to 109, backup 1 acts after 90s and primary 0 never acts",
     "at 180 to 199, backup 1 acts after 30s and primary 0 acts after 60s",
     "at 900 and above, backup 1 acts after 0s and primary 0 acts after 5s",
@@ -28,7 +28,6 @@ test "a tie or a narrow gap is only a conflict under a margin" {
 }
 
 test "the extreme levels and durations are checked too" {
-  longest = Duration.from_seconds(Int.max_value())
   primary = table_of([(Int.min_value() + 1, longest)])
   backup = table_of([(Int.min_value(), longest), (Int.max_value(), 1s)])
   expect conflicts([primary, backup]).map(conflict => (conflict.lowest, conflict.highest))

@@ -1,4 +1,7 @@
-import overload { Job, Monitor, Recovery, Stage, Step, Table }
+import overload { Job, Monitor, PlannedTrip, Recovery, Stage, Step, Table, Trip }
+
+// The largest Duration, which is where `from_seconds` stops.
+pub const longest = Duration.from_seconds(Int.max_value())
 
 const slowly = Recovery { percent: 10, per: 1m }
 
@@ -20,6 +23,14 @@ pub fn one_step(
   table_of([(level, permitted)], Recovery { percent: 100, per: recovers_in }, outcome)
 }
 
+// Most of the worked cases use these three tables.
+pub fn relay() -> Table<Text> { one_step(200, 10s, 60s) }
+pub fn slow_relay() -> Table<Text> { one_step(200, 20s, 120s, "slow") }
+
+pub fn motor() -> Table<Text> {
+  table_of([(110, 600s), (600, 10s)], Recovery { percent: 5, per: 60s })
+}
+
 pub fn job_of(stages: [(Duration, Int)]) -> Job {
   Job.new(stages.map(((length, level)) => Stage { level, length }))
 }
@@ -28,4 +39,17 @@ pub fn monitor_after(tables: [Table<Text>], samples: [(Duration, Int)]) -> Monit
   var monitor = Monitor.new(tables)
   for (at, level) in samples { _ = monitor.sample(at, level) }
   monitor
+}
+
+pub fn trip(outcome: Str, at: Duration, table: Size = 0) -> Trip<Text> {
+  Trip { at, table, outcome }
+}
+
+pub fn planned_trip(
+  after: Duration,
+  run: Int,
+  table: Size = 0,
+  outcome: Str = "stop",
+) -> PlannedTrip<Text> {
+  PlannedTrip { after, table, outcome, run }
 }

@@ -1,7 +1,5 @@
 import overload { InvalidJob, Stage }
-import ./helpers { job_of }
-
-const longest = Duration.from_seconds(Int.max_value())
+import ./helpers { job_of, longest }
 
 test "a job keeps its stages, even those of 0s, and adds up their lengths" {
   job = job_of([(0s, 900), (8s, 600), (112s, 90)])

@@ -1,14 +1,12 @@
 import overload { Monitor, OutOfOrder, Recovery, Sample, StillOverloaded, Table, Trip, replay }
-import ./helpers { job_of, monitor_after, one_step, table_of }
+import ./helpers { job_of, longest, monitor_after, one_step, relay, table_of, trip }
 
-const longest = Duration.from_seconds(Int.max_value())
+fn fresh_monitor() -> Monitor<Text> { Monitor.new([table_of([(110, 9m), (150, 3m), (600, 0s)])]) }
 
-fn motor() -> Monitor<Text> { Monitor.new([table_of([(110, 9m), (150, 3m), (600, 0s)])]) }
-
-fn stop_at(at: Duration) -> List<Trip<Text>> { [Trip { at, table: 0, outcome: "stop" }] }
+fn stop_at(at: Duration) -> List<Trip<Text>> { [trip("stop", at)] }
 
 test "a steady level trips after exactly its listed duration, and is reported once" {
-  var monitor = motor()
+  var monitor = fresh_monitor()
   start = each(-1h, 0s, 7us)
   expect monitor.sample(start, 150) == [] and monitor.trip_time(0) == start + 3m
   expect monitor.sample(start + 3m - 1us, 150) == []
@@ -17,31 +15,31 @@ test "a steady level trips after exactly its listed duration, and is reported on
 }
 
 test "a trip between samples has its own time" {
-  var monitor = motor()
+  var monitor = fresh_monitor()
   _ = monitor.sample(0s, 110)
   expect monitor.sample(1h, 0) == stop_at(9m) and monitor.used(0) == 1.0
 }
 
 test "a step of 0s trips in the sample that reaches it" {
-  var monitor = motor()
+  var monitor = fresh_monitor()
   expect monitor.sample(5s, 600) == stop_at(5s) and monitor.used(0) == 1.0
 }
 
 test "tolerance used at one level carries over to the next" {
-  var monitor = motor()
+  var monitor = fresh_monitor()
   _ = monitor.sample(0s, 110)
   _ = monitor.sample(3m, 150)
   expect monitor.used(0) == 1.0 / 3.0 and monitor.trip_time(0) == 5m
 }
 
 test "a level that falls just in time doesn't trip" {
-  var monitor = motor()
+  var monitor = fresh_monitor()
   _ = monitor.sample(0s, 150)
   expect monitor.sample(3m - 1us, 109) == [] and monitor.trip_time(0) is none
 }
 
 test "tolerance comes back at the recovery rate, and a long rest earns no extra time" {
-  var monitor = motor()
+  var monitor = fresh_monitor()
   _ = monitor.sample(0s, 150)
   _ = monitor.sample(90s, 100)
   _ = monitor.sample(210s, 100)
@@ -61,11 +59,11 @@ test "with a recovery of 0 percent, nothing comes back" {
 test "trips come in order of time, and ties in the order of the tables" {
   var monitor = Monitor.new([3s, 1s, 3s, 2s].map(permitted => table_of([(1, permitted)])))
   _ = monitor.sample(0s, 1)
-  expect monitor.sample(9s, 1).map(trip => trip.table) == [1, 3, 0, 2]
+  expect monitor.sample(9s, 1).map(found => found.table) == [1, 3, 0, 2]
 }
 
 test "a sample that goes back in time changes nothing" {
-  var monitor = motor()
+  var monitor = fresh_monitor()
   _ = monitor.sample(10s, 150)
   expect monitor.sample(9s, 600) fails OutOfOrder { at: 9s, previous: 10s }
   expect monitor.sample(1h, 150) == stop_at(190s)
@@ -76,7 +74,7 @@ test "times at the ends of a Duration's range are exact" {
   _ = monitor.sample(-longest, 1)
   expect monitor.sample(longest, 2) == stop_at(0s) and monitor.trip_time(1) is none
 
-  var instant = motor()
+  var instant = fresh_monitor()
   expect instant.sample(-longest, 600) == stop_at(-longest)
 }
 
@@ -101,15 +99,15 @@ test "the next trip is the earliest that's still to come" {
   var monitor = Monitor.new(rows.map(((time, outcome)) => table_of([(1, time)], outcome: outcome)))
   expect monitor.next_trip() is none
   _ = monitor.sample(0s, 1)
-  expect monitor.next_trip() == Trip<Text> { at: 1s, table: 1, outcome: "warn" }
+  expect monitor.next_trip() == trip("warn", 1s, table: 1)
   _ = monitor.sample(1s, 1)
-  expect monitor.next_trip() == Trip<Text> { at: 3s, table: 0, outcome: "shed" }
+  expect monitor.next_trip() == trip("shed", 3s)
   _ = monitor.sample(2s, 0)
   expect monitor.next_trip() is none
 }
 
 test "a replay ends at its last sample" {
-  tables = motor().tables
+  tables = fresh_monitor().tables
   start = Sample { at: 0s, level: 150 }
   expect replay(tables, []) == [] and replay(tables, [start]) == []
   expect replay(tables, [start, Sample { at: 1h, level: 0 }]) == stop_at(3m)
@@ -118,15 +116,15 @@ test "a replay ends at its last sample" {
 
 test "a replay lists each table's trip once, and a tie by table even if a sample is repeated" {
   tables = [table_of([(2, 0s)], outcome: "cut"), table_of([(1, 5s)], outcome: "warn")]
-  cut = Trip<Text> { at: 5s, table: 0, outcome: "cut" }
-  warn = Trip<Text> { at: 5s, table: 1, outcome: "warn" }
+  cut = trip("cut", 5s)
+  warn = trip("warn", 5s, table: 1)
   (start, surge) = (Sample { at: 0s, level: 1 }, Sample { at: 5s, level: 2 })
   expect replay(tables, [start, surge, Sample { at: 1h, level: 2 }]) == [cut, warn]
   expect replay(tables, [start, Sample { at: 5s, level: 1 }, surge]) == [cut, warn]
 }
 
 test "a rearmed table keeps what it has used, and can trip again" {
-  var monitor = motor()
+  var monitor = fresh_monitor()
   _ = monitor.sample(0s, 150)
   _ = monitor.sample(3m, 150)
   expect monitor.rearm(0) fails StillOverloaded { table: 0 }
@@ -184,7 +182,7 @@ test "repeated samples don't alter a replay" (stays: List<Stay>) {
 }
 
 test "a refused call says why" {
-  var monitor = motor()
+  var monitor = fresh_monitor()
   _ = monitor.sample(10s, 600)
   too_early = "{monitor.sample(9s, 0).size}" catch e { "{e}" }
   expect too_early == "a sample at 9s came after one at 10s"
@@ -194,7 +192,7 @@ test "a refused call says why" {
 
 test "a rearm takes effect at the latest sample, so one after a late repeat is refused" {
   samples = [(0s, 600), (10s, 0), (40s, 600)]
-  var monitor = monitor_after([one_step(200, 10s, 60s)], samples)
+  var monitor = monitor_after([relay()], samples)
   var late = copy monitor
   if each(false, true) { expect monitor.sample(44s, 600) == [] }
   expect monitor.rearm(0) succeeds
@@ -206,9 +204,9 @@ test "a rearm takes effect at the latest sample, so one after a late repeat is r
 }
 
 test "two samples at one time may each return part of a tie" {
-  tables = [one_step(700, 0s, 60s, "cut"), one_step(200, 10s, 60s)]
-  cut = Trip<Text> { at: 10s, table: 0, outcome: "cut" }
-  stop = Trip<Text> { at: 10s, table: 1, outcome: "stop" }
+  tables = [one_step(700, 0s, 60s, "cut"), relay()]
+  cut = trip("cut", 10s)
+  stop = trip("stop", 10s, table: 1)
   var together = monitor_after(tables, [(0s, 600)])
   var apart = copy together
   expect together.sample(10s, 700) == [cut, stop]
@@ -217,7 +215,7 @@ test "two samples at one time may each return part of a tie" {
 }
 
 test "a copy from before a time far in the future still takes the true ones" {
-  var monitor = monitor_after([one_step(200, 10s, 60s)], [(0s, 0)])
+  var monitor = monitor_after([relay()], [(0s, 0)])
   var saved = copy monitor
   expect monitor.sample(1000h, 0) == []
   expect monitor.sample(1s, 600) fails OutOfOrder { at: 1s, previous: 1000h }

@@ -1,9 +1,5 @@
 import overload { Recovery, Table, rest_needed }
-import ./helpers { job_of, one_step, table_of }
-
-const longest = Duration.from_seconds(Int.max_value())
-
-fn relay() -> Table<Text> { one_step(200, 10s, 60s) }
+import ./helpers { job_of, longest, one_step, relay, table_of }
 
 test "a rest gives back what each run uses" {
   expect rest_needed([relay()], job_of([(5s, 600)]), 0) == 30s

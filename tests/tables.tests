@@ -2,12 +2,12 @@ import overload { Recovery }
 import ./helpers { table_of }
 
 test "a step covers the levels from its own up to the next" {
-  motor = table_of([(110, 10m), (150, 1m), (600, 0s)])
-  expect motor.permitted(Int.min_value()) is none and motor.permitted(109) is none
-  expect motor.permitted(110) == 10m and motor.permitted(149) == 10m
-  expect motor.permitted(150) == 1m and motor.permitted(599) == 1m
-  expect motor.permitted(600) == 0s and motor.permitted(Int.max_value()) == 0s
-  expect motor.outcome == "stop"
+  table = table_of([(110, 10m), (150, 1m), (600, 0s)])
+  expect table.permitted(Int.min_value()) is none and table.permitted(109) is none
+  expect table.permitted(110) == 10m and table.permitted(149) == 10m
+  expect table.permitted(150) == 1m and table.permitted(599) == 1m
+  expect table.permitted(600) == 0s and table.permitted(Int.max_value()) == 0s
+  expect table.outcome == "stop"
 }
 
 test "steps may come in any order, share a duration and have negative levels" {

@@ -1,13 +1,5 @@
 import overload { Monitor, Recovery, Table }
-import ./helpers { job_of, monitor_after, one_step, table_of }
-
-const longest = Duration.from_seconds(Int.max_value())
-
-fn relay() -> Table<Text> { one_step(200, 10s, 60s) }
-
-fn motor() -> Table<Text> {
-  table_of([(110, 600s), (600, 10s)], Recovery { percent: 5, per: 60s })
-}
+import ./helpers { job_of, longest, monitor_after, motor, one_step, relay, table_of }
 
 test "a job that fits now needs no wait" {
   layers = Monitor.new([relay(), one_step(200, 30s, 1800s)])
