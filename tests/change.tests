@@ -21,7 +21,7 @@ test "a rest counts by the old recovery up to the change, and by the new one aft
   var monitor = monitor_after([relay()], [(0s, 600), (8s, 0), (20s, 0)])
   expect monitor.change_table(20s, 0, slow_relay()) == [] and monitor.used(0) == 0.6
   expect monitor.sample(44s, 0) == [] and monitor.used(0) == 0.4
-  expect monitor.wait_needed(job_of([(14s, 600)])) == 12.000001s
+  expect monitor.wait_needed(job_of([(600, 14s)])) == 12.000001s
 }
 
 test "a tripped table stays tripped, and the new table says whether it can be rearmed" {
@@ -104,7 +104,7 @@ test "a table that differs only in its outcome trips at the same time, with the 
   var monitor = monitor_after([relay()], [(0s, 600), (8s, 600)])
   expect monitor.change_table(8s, 0, one_step(200, 10s, 60s, "warn")) == []
   expect monitor.next_trip() == trip("warn", 10s)
-  expect monitor.trips_if_repeated(job_of([(1s, 600)])) == [planned_trip(2s, 2, 0, "warn")]
+  expect monitor.trips_if_repeated(job_of([(600, 1s)])) == [planned_trip(2s, 2, 0, "warn")]
 }
 
 test "a change takes effect at its own time, whether or not the sample was repeated" {
@@ -143,7 +143,7 @@ test "a trip that a change causes ties with one that was due, in the order of th
 test "plans count from a change, as they do from a sample" {
   var monitor = monitor_after([relay()], [(0s, 600)])
   expect monitor.change_table(8s, 0, slow_relay()) == []
-  job = job_of([(5s, 600), (12s, 90)])
+  job = job_of([(600, 5s), (90, 12s)])
   expect monitor.wait_needed(job) is none
   expect monitor.trips_if_repeated(job) == [planned_trip(4s, 1, 0, "slow")]
 }

@@ -5,6 +5,7 @@ pub const longest = Duration.from_seconds(Int.max_value())
 
 const slowly = Recovery { percent: 10, per: 1m }
 
+// Each row is a level and how long it's permitted.
 pub fn table_of(
   rows: [(Int, Duration)],
   recovery: Recovery = slowly,
@@ -31,10 +32,12 @@ pub fn motor() -> Table<Text> {
   table_of([(110, 600s), (600, 10s)], Recovery { percent: 5, per: 60s })
 }
 
-pub fn job_of(stages: [(Duration, Int)]) -> Job {
-  Job.new(stages.map(((length, level)) => Stage { level, length }))
+// Each stage is a level and how long it's held.
+pub fn job_of(stages: [(Int, Duration)]) -> Job {
+  Job.new(stages.map(((level, length)) => Stage { level, length }))
 }
 
+// Each sample is a time and a level, in the order that `sample` takes them.
 pub fn monitor_after(tables: [Table<Text>], samples: [(Duration, Int)]) -> Monitor<Text> {
   var monitor = Monitor.new(tables)
   for (at, level) in samples { _ = monitor.sample(at, level) }

@@ -10,24 +10,35 @@ type Micros = Int where 0 <= it <= 6
 type Percent = Int where 0 <= it <= 120
 type Period = Int where 1 <= it <= 6
 
-data Plan { lowest: (Level, Micros), more: List<(Level, Micros)>, percent: Percent, per: Period }
+data DrawnTable {
+  lowest: (Level, Micros),
+  more: List<(Level, Micros)>,
+  percent: Percent,
+  per: Period,
+}
 
-// Pairs the rising levels with the falling durations, so that every plan is a valid table.
-fn Plan.rows(self) -> List<(Int, Int)> {
+// Pairs the rising levels with the falling durations, so that every drawn table is valid.
+fn DrawnTable.rows(self) -> List<(Int, Int)> {
   rows = [@lowest] + @more
   levels = Set.of(rows.map(row => Int(row.0))).keys().sorted()
   durations = rows.first_items(levels.size).map(row => Int(row.1)).sorted().reversed()
   List.filled_by(levels.size, i => (levels[i], durations[i]))
 }
 
-fn Plan.build(self, outcome: Str = "stop") -> Table<Text> {
+fn DrawnTable.build(self, outcome: Str = "stop") -> Table<Text> {
   rows = @rows().map(((level, micros)) => (level, micros * 1us))
   table_of(rows.reversed(), Recovery { percent: @percent, per: @per * 1us }, outcome)
 }
 
-data Model { plan: Plan, outcome: Text, level: Int = -1, used: Int = 0, tripped_at: Int? = none }
+data Model {
+  drawn: DrawnTable,
+  outcome: Text,
+  level: Int = -1,
+  used: Int = 0,
+  tripped_at: Int? = none,
+}
 
-fn Model.permitted(self) -> Int? { @plan.rows().last_where(row => row.0 <= @level)?.1 }
+fn Model.permitted(self) -> Int? { @drawn.rows().last_where(row => row.0 <= @level)?.1 }
 
 fn Model.set_level(edit self, now: Int, level: Int) {
   @level = level
@@ -36,8 +47,8 @@ fn Model.set_level(edit self, now: Int, level: Int) {
 }
 
 // The level and what's used stay as they are, and the new table applies to them from `now` on.
-fn Model.change(edit self, now: Int, plan: Plan, outcome: Str) {
-  @plan = plan
+fn Model.change(edit self, now: Int, drawn: DrawnTable, outcome: Str) {
+  @drawn = drawn
   @outcome = outcome
   @set_level(now, @level)
 }
@@ -48,7 +59,7 @@ fn Model.tick(edit self, now: Int) {
     if micros > 0 { @used = min(@used + whole / micros, whole) }
     if @tripped_at is none and @used == whole { @tripped_at = now }
   } else {
-    @used = max(@used - whole * @plan.percent / 100 / @plan.per, 0)
+    @used = max(@used - whole * @drawn.percent / 100 / @drawn.per, 0)
   }
 }
 
@@ -66,9 +77,9 @@ fn in_order(times: [(Duration, Size)], models: [Model]) -> List<Trip<Text>> {
 
 type Position = Int where 0 <= it <= 2
 
-// A change comes after a wait of its own. One with no plan is to a table just like the one that's
-// there.
-data Change { wait: Micros, table: Position, plan: Plan?, outcome: Position }
+// A change comes after a wait of its own. If no table is drawn for it, it's to one just like the
+// one that's there.
+data Change { wait: Micros, table: Position, drawn: DrawnTable?, outcome: Position }
 
 // Returns the time of the change.
 fn change_both(
@@ -84,9 +95,9 @@ fn change_both(
     for tick in 1..=change.wait { model.tick(start + tick) }
 
     var outcome = model.outcome
-    if table == change.table and change.plan is some(plan) {
+    if table == change.table and change.drawn is some(drawn) {
       if model.tripped_at is none { outcome = outcomes[change.outcome] }
-      model.change(now, plan, outcomes[change.outcome])
+      model.change(now, drawn, outcomes[change.outcome])
     }
 
     if was_armed and model.tripped_at is some(at) {
@@ -95,7 +106,7 @@ fn change_both(
   }
 
   changed = models[change.table]
-  expect monitor.change_table(now * 1us, change.table, changed.plan.build(changed.outcome))
+  expect monitor.change_table(now * 1us, change.table, changed.drawn.build(changed.outcome))
     == expected.sorted_by(trip => (trip.at, trip.table))
   now
 }
@@ -116,9 +127,9 @@ fn expect_agreement(monitor: Monitor<Text>, models: [Model], now: Int) {
 // wait, and another before the rearm.
 type Move = (Change?, Micros, Level, Change?, Position?)
 
-test "a monitor agrees with the model" (plans: [Plan; 3], moves: List<Move>) {
-  var monitor = Monitor.new(List.filled_by(3, index => plans[index].build(outcomes[index])))
-  var models = List.filled_by(3, index => Model { plan: plans[index], outcome: outcomes[index] })
+test "a monitor agrees with the model" (tables: [DrawnTable; 3], moves: List<Move>) {
+  var monitor = Monitor.new(List.filled_by(3, index => tables[index].build(outcomes[index])))
+  var models = List.filled_by(3, index => Model { drawn: tables[index], outcome: outcomes[index] })
   var now = -5
 
   for (early_change, wait, level, late_change, to_rearm) in moves {
@@ -154,10 +165,10 @@ test "a monitor agrees with the model" (plans: [Plan; 3], moves: List<Move>) {
 }
 
 test "the conflicts are the steady levels at which a replay is out of order" (
-  plans: [Plan; 3],
+  tables: [DrawnTable; 3],
   margin: Micros,
 ) {
-  layers = plans.map(plan => plan.build())
+  layers = tables.map(drawn => drawn.build())
   found = conflicts(layers, margin * 1us)
   expect found.map(conflict => (conflict.primary, conflict.backup, conflict.lowest)).is_sorted()
 

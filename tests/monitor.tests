@@ -226,5 +226,5 @@ test "a monitor with no tables never trips, but still keeps the time" {
   var monitor = Monitor.new(List<Table<Text>>())
   expect monitor.sample(5s, 600) == [] and monitor.next_trip() is none
   expect monitor.sample(4s, 600) fails OutOfOrder { at: 4s, previous: 5s }
-  expect monitor.trips_if_repeated(job_of([(5s, 600), (12s, 90)])) == []
+  expect monitor.trips_if_repeated(job_of([(600, 5s), (90, 12s)])) == []
 }

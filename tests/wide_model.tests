@@ -107,30 +107,30 @@ fn Model.end_of(self, wait: Wait) -> Int {
   @now + micros.clamp(0, last_micro - @now)
 }
 
-data Move { wait: Wait, level: Level, change: (Wait, Plan)?, rearms: Bool }
-data Plan { durations: [Amount; 3], has_instant_step: Bool, percent: Amount?, per: Amount }
+data Move { wait: Wait, level: Level, change: (Wait, DrawnTable)?, rearms: Bool }
+data DrawnTable { durations: [Amount; 3], has_instant_step: Bool, percent: Amount?, per: Amount }
 
-fn Plan.micros(self) -> List<Int> {
+fn DrawnTable.micros(self) -> List<Int> {
   var micros = @durations.map(amount => amount.value()).sorted().reversed()
   if @has_instant_step { micros[2] = 0 }
   micros
 }
 
-fn Plan.recovery(self) -> Recovery {
+fn DrawnTable.recovery(self) -> Recovery {
   Recovery { percent: @percent?.value() else 0, per: max(@per.value(), 1) * 1us }
 }
 
-fn Plan.build(self) -> Table<Text> {
+fn DrawnTable.build(self) -> Table<Text> {
   table_of(List.filled_by(3, index => (index + 1, @micros()[index] * 1us)), @recovery())
 }
 
 test "a monitor agrees with the model at every scale" (
-  plan: Plan,
+  drawn: DrawnTable,
   start: Duration,
   moves: List<Move>,
 ) {
-  var monitor = Monitor.new([plan.build()])
-  var model = Model.new(plan.micros(), plan.recovery(), start.micros())
+  var monitor = Monitor.new([drawn.build()])
+  var model = Model.new(drawn.micros(), drawn.recovery(), start.micros())
 
   for move in moves {
     was_armed = model.tripped_at is none

@@ -24,8 +24,12 @@ fn draw_tables(edit rng: Rng) -> List<Table<Text>> {
 // Some of the stages may last 0s.
 fn draw_job(edit rng: Rng) -> Job {
   loop {
-    stages = List.filled_by(1 + rng.below(5), _ => (rng.below(6) * 1us, Int(rng.below(4))))
-    if stages.any(stage => stage.0 > 0s) { return job_of(stages) }
+    stages = List.filled_by(1 + rng.below(5), _ => {
+      length = rng.below(6) * 1us
+      (Int(rng.below(4)), length)
+    })
+
+    if stages.any(stage => stage.1 > 0s) { return job_of(stages) }
   }
 }
 
