@@ -10,10 +10,11 @@ must only panic explicitly
 import ./src/course { gets_through, repeats_safely, repeats_trip_by }
 import ./src/curve { Curve, is_valid_table }
 import ./src/history { Spell, follows, follows_sample, has_run_out, spells_of }
-import ./src/job { longest }
+import ./src/job
 import ./src/meter { Meter, beginning, starts_from }
 import ./src/share { Share }
 import ./src/order { conflicts_between, is_out_of_order, is_true_conflict }
+import ./src/pause { shortest_for_all }
 import ./src/plan { first_trip, safe_rests, safe_waits }
 
 pub type Step = curve.Step
@@ -395,21 +396,10 @@ pub fn Monitor.wait_needed(self, job: Job) -> Duration? {
     }
   }
 
-  var earliest = 0s, latest = longest
-  for index, table in @tables {
-    invariant earliest >= 0s
-    invariant every wait: Duration {
-      if wait >= 0s {
-        (earliest <= wait <= latest) == every done in 0..index { @can_start_after(wait, done, job) }
-      }
-    }
-
-    waits = try safe_waits(table.curve, @meters[index], @now, job)
-    earliest = max(earliest, waits.earliest)
-    latest = min(latest, waits.latest)
-  }
-
-  if earliest <= latest { earliest } else { none }
+  shortest_for_all(
+    @tables.size,
+    table => safe_waits(@tables[table].curve, @meters[table], @now, job),
+  )
 }
 
 // Whether one table, once it's rearmed, gets through a wait and then the job with no trip.
@@ -613,23 +603,7 @@ pub fn rest_needed<Outcome: Owned + Copy>(
     }
   }
 
-  var earliest = 0s, latest = longest
-  for done, table in tables {
-    invariant earliest >= 0s
-    invariant every length: Duration {
-      if length >= 0s {
-        (earliest <= length <= latest) == every earlier in tables[..done] {
-          repeats_safely(earlier.curve, job.stages + [Stage { level, length }])
-        }
-      }
-    }
-
-    rests = try safe_rests(table.curve, job, level)
-    earliest = max(earliest, rests.earliest)
-    latest = min(latest, rests.latest)
-  }
-
-  if earliest <= latest { earliest } else { none }
+  shortest_for_all(tables.size, table => safe_rests(tables[table].curve, job, level))
 }
 
 // Checks layers that are listed in the order they should act, so that each backs up all those

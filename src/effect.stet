@@ -80,9 +80,6 @@ pub fn Effect.new(scale: Scale, curve: Curve, job: Job) -> Effect {
   Effect { threshold, net, from_fresh }
 }
 
-// Returns how much of `used` has to come back before a run won't trip, which may be 0 or less.
-pub fn Effect.excess(self, used: Integer) -> Integer { used.sub(@threshold).add_int(1) }
-
 // Returns how many runs with no gap end without a trip, and what's used after them. Returns none if
 // they all do.
 pub fn Effect.safe_runs(self, start: Integer) -> (Integer, Integer)? {

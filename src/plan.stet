@@ -10,21 +10,15 @@ import ./course {
 }
 import ./curve { Curve }
 import ./effect { Effect, Summary, many_runs, moves_evenly, one_run, summary_of }
-import ./job { Job, Stage, longest, micros_in }
+import ./job { Job, Stage, micros_in }
 import ./meter { Meter }
+import ./pause { Lengths, Pause, includes }
 import ./scale { Scale, greater, lesser, stay_in_parts }
 import ./share { Share }
 import ./usage { Usage }
 
-// A range of waits before a job or between its runs, which includes both ends.
-pub data Waits { earliest: Duration, latest: Duration }
-
-pub spec fn includes(waits: Waits?, wait: Duration) -> Bool {
-  waits is some(range) and range.earliest <= wait <= range.latest
-}
-
 // Returns the waits from `now` that get a table through the job with no trip, if there are any.
-pub fn safe_waits(curve: Curve, meter: Meter, now: Duration, job: Job) -> Waits? {
+pub fn safe_waits(curve: Curve, meter: Meter, now: Duration, job: Job) -> Lengths? {
   spec used = meter.share_at(curve, now)
   claim every wait: Duration {
     if wait >= 0s {
@@ -33,25 +27,11 @@ pub fn safe_waits(curve: Curve, meter: Meter, now: Duration, job: Job) -> Waits?
     }
   }
 
-  if meter.permitted == 0s { return none }
+  pause = try Pause.new(curve, meter.usage_at(curve, now), job, meter.permitted)
+  proof waits_in_parts(pause.scale, curve, job.stages, used, meter.permitted)
 
-  // The parts have to suit the present level too.
-  usage = meter.usage_at(curve, now)
-  fine = usage.refined(meter.permitted?.micros() else 1)
-  scale = Scale.new(curve, fine, job)
-  effect = Effect.new(scale, curve, job)
-  proof waits_in_parts(scale, curve, job.stages, used, meter.permitted)
-  if effect.threshold.is_zero() { return none }
-
-  if meter.permitted is some(limit) {
-    // Waiting only uses more, so it has to end before the table trips or has too little for the
-    // job.
-    room = lesser(scale.whole, effect.threshold).sub(scale.start)
-    if room.sign() <= 0 { return none }
-    Waits { earliest: 0s, latest: scale.time_to_use(room, limit) - 1us }
-  } else {
-    Waits { earliest: try scale.time_to_regain(effect.excess(scale.start)), latest: longest }
-  }
+  // A wait only has to leave room for one run.
+  pause.safe_lengths(used: pause.scale.start, ceiling: pause.effect.threshold)
 }
 
 // Returns how long a table lasts from `now` if the job repeats with no gap, and the number of the
@@ -67,7 +47,7 @@ pub fn first_trip(curve: Curve, meter: Meter, now: Duration, job: Job) -> (Durat
   }
 
   usage = meter.usage_at(curve, now)
-  scale = Scale.new(curve, usage, job)
+  scale = Scale.new(curve, usage, job, pause: none)
   proof trips_at_once(scale, curve, meter, now)
   if meter.permitted is not none and scale.start.compare(scale.whole) >= 0 { return (0s, 1) }
 
@@ -127,32 +107,20 @@ fn time_to_trip(scale: Scale, curve: Curve, job: Job, start: Integer) -> Duratio
 
 // Returns the rests at `level` after each run that let the job repeat for ever from fresh, if there
 // are any.
-pub fn safe_rests(curve: Curve, job: Job, level: Int) -> Waits? {
+pub fn safe_rests(curve: Curve, job: Job, level: Int) -> Lengths? {
   claim every length: Duration {
     if length >= 0s {
       includes(result, length) == repeats_safely(curve, job.stages + [Stage { level, length }])
     }
   }
 
-  permitted = curve.permitted(level)
-  if permitted == 0s { return none }
+  pause = try Pause.new(curve, Usage.fresh(), job, curve.permitted(level))
+  proof rests_in_parts(pause.scale, curve, job.stages, level)
 
-  // The parts have to suit the level of the rest too.
-  scale = Scale.new(curve, Usage.fresh().refined(permitted?.micros() else 1), job)
-  effect = Effect.new(scale, curve, job)
-  proof rests_in_parts(scale, curve, job.stages, level)
-  if effect.threshold.is_zero() { return none }
-
-  // A run and its rest mustn't let the usage creep up, and have to leave room for the second run.
-  // Every later run then starts as the second does. So the rest has to give back this much, or if
-  // that's negative, may use as much.
-  owed = greater(effect.net, effect.excess(effect.from_fresh))
-  if permitted is some(limit) {
-    // The rest itself mustn't trip the table, either.
-    room = lesser(Integer.from_int(1).sub(owed), scale.whole.sub(effect.from_fresh))
-    if room.sign() <= 0 { return none }
-    Waits { earliest: 0s, latest: scale.time_to_use(room, limit) - 1us }
-  } else {
-    Waits { earliest: try scale.time_to_regain(owed), latest: longest }
-  }
+  // A rest has to leave room for the second run. It also has to give back what a run adds, or the
+  // usage would creep up. Every later run then starts as the second does. Giving back just that
+  // much will do, so the ceiling for it is one part higher.
+  run = pause.effect
+  creeps_at = run.from_fresh.sub(run.net).add_int(1)
+  pause.safe_lengths(used: run.from_fresh, ceiling: lesser(run.threshold, creeps_at))
 }

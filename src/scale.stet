@@ -28,6 +28,12 @@ spec fn divides(permitted: Duration?, number: Int) -> Bool {
   if permitted is some(limit) and limit > 0s { number % limit.micros() == 0 }
 }
 
+spec fn keeps_divisors(number: Int, multiple: Int) -> Bool {
+  every permitted: Duration? {
+    if divides(permitted, number) { divides(permitted, multiple) }
+  }
+}
+
 // Each microsecond at this level uses a whole number of parts.
 pub spec fn Scale.suits(self, permitted: Duration?) -> Bool { divides(permitted, @whole.value()) }
 
@@ -57,27 +63,26 @@ pub spec fn Scale.parts(self, permitted: Duration?, micros: Int) -> Int {
   }
 }
 
-pub fn Scale.new(curve: Curve, usage: Usage, job: Job) -> Scale {
-  claim result.is_for(curve, job.stages)
+// Returns a scale that starts at `usage`, and suits the recovery and each stage of the job. It also
+// suits a wait or a rest at a level that's permitted for `pause`.
+pub fn Scale.new(curve: Curve, usage: Usage, job: Job, pause: Duration?) -> Scale {
+  claim result.is_for(curve, job.stages) and result.suits(pause)
   claim result.stands_for(result.start.value(), usage.share())
-  claim every permitted: Duration? {
-    if divides(permitted, usage.denominator.value()) { result.suits(permitted) }
-  }
 
   per = curve.recovery.per.micros()
   var fine = usage.refined(per)
+  fit(edit fine, pause)
   for done, stage in job.stages {
+    invariant fine.share().is_same(usage.share())
     invariant divides(curve.recovery.per, fine.denominator.value())
+    invariant divides(pause, fine.denominator.value())
     invariant every earlier in job.stages[..done] {
       divides(curve.permitted(earlier.level), fine.denominator.value())
     }
 
-    if curve.permitted(stage.level) is some(limit) and limit > 0s {
-      spec coarse = fine
-      fine = fine.refined(limit.micros())
-      proof same_is_transitive(fine.share(), coarse.share(), usage.share())
-      proof all_still_divide(coarse.denominator.value(), fine.denominator.value())
-    }
+    spec coarse = fine
+    fit(edit fine, curve.permitted(stage.level))
+    proof same_is_transitive(fine.share(), coarse.share(), usage.share())
   }
 
   proof all_still_divide(fine.denominator.value(), fine.denominator.value() * 100)
@@ -85,6 +90,18 @@ pub fn Scale.new(curve: Curve, usage: Usage, job: Job) -> Scale {
     whole: fine.denominator.mul_int(100),
     start: fine.numerator,
     regained: divided_up(fine.denominator, Integer.from_int(per)).mul_int(curve.recovery.percent),
+  }
+}
+
+// Cuts a usage finer, so that each microsecond at one more level is a whole number of its parts.
+inline fn fit(edit usage: Usage, permitted: Duration?) {
+  spec coarse = old usage
+  claim usage.share().is_same(coarse.share()) and divides(permitted, usage.denominator.value())
+  claim keeps_divisors(coarse.denominator.value(), usage.denominator.value())
+
+  if permitted is some(limit) and limit > 0s {
+    usage = usage.refined(limit.micros())
+    proof all_still_divide(coarse.denominator.value(), usage.denominator.value())
   }
 }
 

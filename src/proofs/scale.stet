@@ -2,12 +2,6 @@
 
 part of scale
 
-spec fn keeps_divisors(number: Int, multiple: Int) -> Bool {
-  every permitted: Duration? {
-    if divides(permitted, number) { divides(permitted, multiple) }
-  }
-}
-
 proof fn all_still_divide(number: Int, multiple: Int) {
   require number > 0, multiple % number == 0
   claim keeps_divisors(number, multiple)
