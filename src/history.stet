@@ -4,8 +4,8 @@
 part proofs/history
 
 import ./curve { Curve }
-import ./meter { Meter }
-import ./share { Share, same_after, same_are_whole_together, same_is_transitive }
+import ./meter { Meter, stays_right }
+import ./share { Share, same_are_whole_together, same_is_transitive }
 
 pub data Sample { at: Duration, level: Int }
 

@@ -7,7 +7,7 @@
 part proofs/meter
 
 import ./curve { Curve }
-import ./share { Share, after_in_parts, same_after, same_is_transitive }
+import ./share { Share, after_in_parts, same_after, same_are_whole_together, same_is_transitive }
 import ./usage { Usage }
 
 // No sample can be earlier than this.
@@ -95,20 +95,18 @@ pub fn Meter.observed(take self, curve: Curve, now: Duration, level: Int) -> Met
   claim if @since <= now { result.counts_from(curve, now, @share_at(curve, now)) }
   claim if @since <= now { result.trips_on_from(self, now) }
 
-  permitted = curve.permitted(level)
-  if permitted == @permitted {
-    proof if @since <= now { counts_on(self, curve, now) }
-    return self
-  }
-
-  meter = @settled(curve, now, permitted)
-  proof counts_anew(meter, curve, @share_at(curve, now))
-  meter
+  @rerated(curve, curve, now, level)
 }
 
-// Returns the meter once it has been told that `next` takes the place of `curve` from `now` on.
-// `level` is the one that it was last given.
-pub fn Meter.rerated(take self, curve: Curve, next: Curve, now: Duration, level: Int) -> Meter {
+// The same, but `next` also takes the place of `curve` from `now` on. It's inline because a second
+// call would make a steady sample a third slower.
+pub inline fn Meter.rerated(
+  take self,
+  curve: Curve,
+  next: Curve,
+  now: Duration,
+  level: Int,
+) -> Meter {
   claim result.permitted == next.permitted(level)
   claim if @since <= now { result.counts_from(next, now, @share_at(curve, now)) }
   claim if @since <= now { result.trips_on_from(self, now) }
@@ -119,18 +117,10 @@ pub fn Meter.rerated(take self, curve: Curve, next: Curve, now: Duration, level:
     return self
   }
 
-  meter = @settled(curve, now, permitted)
+  tripped_at = if @has_tripped(now) { @trip_time } else { none }
+  meter = @new_stay(curve, now, permitted, tripped_at)
   proof counts_anew(meter, next, @share_at(curve, now))
   meter
-}
-
-// Counts the time up to `now` by `curve`, and starts a stay that's permitted for `permitted`.
-fn Meter.settled(self, curve: Curve, now: Duration, permitted: Duration?) -> Meter {
-  require if permitted is some(duration) { duration >= 0s }
-
-  usage = @usage_at(curve, now)
-  trip_time = if @has_tripped(now) { @trip_time } else { forecast(usage, permitted, now) }
-  Meter { permitted, since: now, usage, trip_time }
 }
 
 // Returns the meter with its trip forgotten and its usage kept.
@@ -146,11 +136,25 @@ pub fn Meter.rearmed(self, curve: Curve, now: Duration) -> Meter {
     result.has_tripped(time) == (now <= time and result.is_exhausted_at(time))
   }
 
-  usage = @usage_at(curve, now)
-  trip_time = forecast(usage, @permitted, now)
-  meter = Meter { permitted: @permitted, since: now, usage, trip_time }
+  meter = @new_stay(curve, now, @permitted, tripped_at: none)
   proof if @since <= now { counts_alike(self, meter, curve) }
   meter
+}
+
+// Counts the time up to `now` by `curve`, and starts a stay that's permitted for `permitted`. The
+// trip time is worked out again, unless there's a trip that stands.
+inline fn Meter.new_stay(
+  self,
+  curve: Curve,
+  now: Duration,
+  permitted: Duration?,
+  tripped_at: Duration?,
+) -> Meter {
+  require if permitted is some(duration) { duration >= 0s }
+  proved require if tripped_at is some(time) { time <= now }
+
+  usage = @usage_at(curve, now)
+  Meter { permitted, since: now, usage, trip_time: tripped_at else forecast(usage, permitted, now) }
 }
 
 // Returns none if the level is safe, or if the trip is later than any Duration, where no sample can

@@ -2,28 +2,8 @@
 
 import ./course { stay_trips }
 import ./curve { Curve }
-import ./meter { Meter, counts_on }
-import ./share { Share, same_after, same_are_whole_together }
-
-// A meter that counts on from the right usage has the right usage later, and runs out on time.
-proof fn stays_on_course(
-  meter: Meter,
-  curve: Curve,
-  start: Duration,
-  from: Share,
-  used: Share,
-  time: Duration,
-) {
-  require meter.counts_from(curve, start, from), from.is_same(used), start <= time
-
-  spec elapsed = time.micros() - start.micros()
-  claim meter.share_at(curve, time).is_same(used.after(elapsed, meter.permitted, curve.recovery))
-  claim meter.is_exhausted_at(time) == stay_trips(used, meter.permitted, elapsed)
-
-  expected = used.after(elapsed, meter.permitted, curve.recovery)
-  same_after(from, used, elapsed, meter.permitted, curve.recovery)
-  same_are_whole_together(meter.share_at(curve, time), expected)
-}
+import ./meter { Meter, counts_on, stays_right }
+import ./share { Share }
 
 // A meter that hasn't tripped is left at its present level from `start` to `end`.
 pub proof fn waited(meter: Meter, curve: Curve, used: Share, start: Duration, end: Duration) {
@@ -35,7 +15,7 @@ pub proof fn waited(meter: Meter, curve: Curve, used: Share, start: Duration, en
   claim meter.has_tripped(end) == stay_trips(used, meter.permitted, length)
 
   counts_on(meter, curve, start)
-  stays_on_course(meter, curve, start, meter.share_at(curve, start), used, end)
+  stays_right(meter, curve, start, meter.share_at(curve, start), used, end)
 }
 
 // A meter is given a level at `start`, which holds until `end`.
@@ -61,9 +41,9 @@ pub proof fn held(
         or stay_trips(used, permitted, min(time.micros() - start.micros(), length)))
   } by {
     if start <= time {
-      stays_on_course(after, curve, start, before.share_at(curve, start), used, min(time, end))
+      stays_right(after, curve, start, before.share_at(curve, start), used, min(time, end))
     }
   }
 
-  stays_on_course(after, curve, start, before.share_at(curve, start), used, end)
+  stays_right(after, curve, start, before.share_at(curve, start), used, end)
 }

@@ -2,26 +2,6 @@
 
 part of history
 
-// A meter that counts on from the right usage is right at every later time.
-proof fn stays_right(
-  meter: Meter,
-  curve: Curve,
-  now: Duration,
-  used: Share,
-  right: Share,
-  time: Duration,
-) {
-  require meter.counts_from(curve, now, used), used.is_same(right), now <= time
-  claim meter.share_at(curve, time).is_same(meter.carried(curve, right, now, time))
-
-  same_after(used, right, time.micros() - now.micros(), meter.permitted, curve.recovery)
-  same_is_transitive(
-    meter.share_at(curve, time),
-    meter.carried(curve, used, now, time),
-    meter.carried(curve, right, now, time),
-  )
-}
-
 // The meter takes up the next spell, whether a sample or a change began it.
 proof fn follows_spell(
   before: Meter,

@@ -29,6 +29,26 @@ proof fn counts_anew(meter: Meter, curve: Curve, used: Share) {
   }
 }
 
+// A meter that counts on from the right usage has the right usage later, and runs out on time.
+pub proof fn stays_right(
+  meter: Meter,
+  curve: Curve,
+  now: Duration,
+  used: Share,
+  right: Share,
+  time: Duration,
+) {
+  require meter.counts_from(curve, now, used), used.is_same(right), now <= time
+
+  spec expected = meter.carried(curve, right, now, time)
+  claim meter.share_at(curve, time).is_same(expected)
+  claim meter.is_exhausted_at(time) == (meter.permitted is not none and expected.is_whole())
+
+  same_after(used, right, time.micros() - now.micros(), meter.permitted, curve.recovery)
+  same_is_transitive(meter.share_at(curve, time), meter.carried(curve, used, now, time), expected)
+  same_are_whole_together(meter.share_at(curve, time), expected)
+}
+
 // No time has passed yet at `now`, so only a step of 0s has used any more by then.
 pub proof fn starts_from(meter: Meter, curve: Curve, now: Duration, used: Share) {
   require meter.counts_from(curve, now, used), 0 <= used.top <= used.bottom
