@@ -83,9 +83,9 @@ pub fn Meter.usage_at(self, curve: Curve, now: Duration) -> Usage {
   // A difference of Durations would be clamped, and one of Ints is exact.
   elapsed = now.micros() - @since.micros()
   match @permitted {
-    none => @usage.changed(-curve.recovery.percent, curve.recovery.per.micros(), elapsed)
+    none => @usage.after(-curve.recovery.percent, curve.recovery.per.micros(), elapsed)
     some(permitted) if permitted == 0s => Usage.spent()
-    some(permitted) => @usage.changed(100, permitted.micros(), elapsed)
+    some(permitted) => @usage.after(100, permitted.micros(), elapsed)
   }
 }
 

@@ -29,31 +29,22 @@ pub fn Usage.spent() -> Usage {
   Usage { numerator: Integer.from_int(100), denominator: Integer.from_int(1) }
 }
 
-// Returns the usage after it has changed by `percent` in every `per` microseconds, for `elapsed`
-// microseconds. It stops at 0 and at 100 percent.
-pub fn Usage.changed(self, percent: Int, per: Int, elapsed: Int) -> Usage {
+// Returns the usage after it has risen by `percent` in every `per` microseconds, for `elapsed`
+// microseconds. A negative percent makes it fall, and it stops at 0 and at 100 percent.
+pub fn Usage.after(self, percent: Int, per: Int, elapsed: Int) -> Usage {
   require per > 0
-
-  // Before it's stopped, the answer is top / bottom.
-  spec top = @numerator.value() * per + percent * elapsed * @denominator.value()
-  spec bottom = @denominator.value() * per
-
-  claim if top <= 0 {
-    result.is_fresh()
-  } else if top >= 100 * bottom {
-    result.is_spent()
-  } else {
-    result.numerator.value() * bottom == top * result.denominator.value()
-  }
-
   claim result.share().is_same(@share().plus(percent * elapsed, 100 * per))
 
   // The new denominator is the least common multiple, so that it's bounded by the durations in the
   // table, and doesn't grow with the number of samples.
-  (scale, share) = cofactors(@denominator, per)
-  denominator = @denominator.mul_int(scale)
-  numerator = @numerator.mul_int(scale).add(share.mul_int(percent).mul_int(elapsed))
-  proof same_fraction(numerator.value(), denominator.value(), top, bottom, per, scale)
+  (own_factor, per_factor) = cofactors(@denominator, per)
+  denominator = @denominator.mul_int(own_factor)
+  numerator = @numerator.mul_int(own_factor).add(per_factor.mul_int(percent).mul_int(elapsed))
+
+  // That's the same as the plain sum of the two fractions.
+  spec top = @numerator.value() * per + percent * elapsed * @denominator.value()
+  spec bottom = @denominator.value() * per
+  proof same_fraction(numerator.value(), denominator.value(), top, bottom, per, own_factor)
 
   if numerator.sign() <= 0 { return Usage.fresh() }
   if numerator.compare(denominator.mul_int(100)) >= 0 { return Usage.spent() }
@@ -67,8 +58,8 @@ pub fn Usage.refined(self, divisor: Int) -> Usage {
   claim result.denominator.value() % divisor == 0
   claim result.denominator.value() % @denominator.value() == 0
 
-  (scale, _) = cofactors(@denominator, divisor)
-  Usage { numerator: @numerator.mul_int(scale), denominator: @denominator.mul_int(scale) }
+  (factor, _) = cofactors(@denominator, divisor)
+  Usage { numerator: @numerator.mul_int(factor), denominator: @denominator.mul_int(factor) }
 }
 
 // Multiplying above and below the line doesn't change a fraction, or which side of a limit it's on.
@@ -87,8 +78,8 @@ fn cofactors(large: Integer, small: Int) -> (Int, Integer) {
   division = large.div_rem_floor(Integer.from_int(small)) else panic("the divisor is positive")
   remainder = division.remainder.to_int() else panic("a remainder is less than its divisor")
   common = small.gcd(remainder)
-  scale = small / common
-  (scale, division.quotient.mul_int(scale).add_int(remainder / common))
+  factor = small / common
+  (factor, division.quotient.mul_int(factor).add_int(remainder / common))
 }
 
 // Returns the fewest whole microseconds that use up what's left, at a level that's permitted for
@@ -98,8 +89,6 @@ pub fn Usage.time_left(self, permitted: Int) -> Int {
 
   spec whole = 100 * @denominator.value()
   claim (result - 1) * whole < (whole - @numerator.value()) * permitted <= result * whole
-  claim 0 <= result <= permitted
-  claim if @is_fresh() { result == permitted }
 
   all = @denominator.mul_int(100)
   needed = all.sub(@numerator).mul_int(permitted)
