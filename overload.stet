@@ -9,9 +9,10 @@ must only panic explicitly
 
 import ./src/course { gets_through, repeats_safely, repeats_trip_by }
 import ./src/curve { Curve, is_valid_table }
-import ./src/history { Spell, follows, follows_sample, has_run_out, spells_of }
+import ./src/ends { beginning }
+import ./src/history { Spell, follows, follows_sample, has_run_out }
 import ./src/job
-import ./src/meter { Meter, beginning, starts_from }
+import ./src/meter { Meter, starts_from }
 import ./src/share { Share }
 import ./src/order { conflicts_between, is_out_of_order, is_true_conflict }
 import ./src/pause { shortest_for_all }
@@ -20,7 +21,6 @@ import ./src/plan { first_trip, safe_rests, safe_waits }
 pub type Step = curve.Step
 pub type Recovery = curve.Recovery
 pub type InvalidTable = curve.InvalidTable
-pub type Sample = history.Sample
 pub type Conflict = order.Conflict
 pub type Stage = job.Stage
 pub type Job = job.Job
@@ -500,6 +500,9 @@ internal spec fn Monitor.never_trips(self, table: Size, job: Job) -> Bool {
   }
 }
 
+// One line of a recording. The level holds from `at` until the next sample.
+pub data Sample { at: Duration, level: Int }
+
 // Runs a recording through a new monitor, and returns the trips up to its last sample. Each table
 // trips at most once. The earliest comes first, and ties are in the order of the tables.
 pub fn replay<Outcome: Owned + Copy>(
@@ -564,6 +567,11 @@ pub fn replay<Outcome: Owned + Copy>(
   // Samples that share a time may have shown a tie in any order.
   trips.sort_by(trip => (trip.at, trip.table))
   trips
+}
+
+// The spells of a table that's never changed.
+spec fn spells_of(curve: Curve, samples: [Sample]) -> [Spell] {
+  samples.map(sample => Spell { at: sample.at, level: sample.level, curve })
 }
 
 // The trip has its table's outcome, and is at the first microsecond when that table had run out.

@@ -1,16 +1,17 @@
 // Laws about several calls, each written as a function that makes them. This file is only here for
 // its proofs, and the package's users can't import it.
-import ./overload { Job, Monitor, Stage, Table, rest_needed }
+import ./overload { Job, Monitor, Sample, Stage, Table, rest_needed }
 import ./src/course {
   are_safe, runs_trip_by, runs_trip_within, trips_by, trips_in, trips_within, used_after,
   used_after_runs,
 }
+import ./src/ends { beginning, max_micros }
 import ./src/history {
-  Sample, Spell, follows, follows_change, follows_rearm, follows_sample, has_run_out, used_at,
+  Spell, follows, follows_change, follows_rearm, follows_sample, has_run_out, used_at,
 }
 import ./src/job { micros_in }
-import ./src/meter { beginning, is_by }
-import ./src/playback { held, waited }
+import ./src/meter { is_by }
+import ./src/proofs/playback { held, waited }
 import ./src/share { Share }
 
 // Repeating a sample moves no trip time, whatever calls came before. After the next sample, a
@@ -74,7 +75,7 @@ pub fn steady_level_trips_on_time(
 
   // The first sample fixes the trip time, unless that's later than any Duration.
   prove monitor.trip_time(table) is some(time) and time.micros() == due
-    or due > 1 << 60 and monitor.trip_time(table) is none
+    or due > max_micros and monitor.trip_time(table) is none
 
   second = monitor.sample(end, level)
   spec reports =
@@ -260,7 +261,7 @@ fn run_stages(
   spec curve = (old monitor).tables[table].curve
   spec first = (old monitor).meters[table]
   proved require every stage in stages { stage.length >= 0s }
-  proved require start.micros() + micros_in(stages) <= 1 << 60
+  proved require start.micros() + micros_in(stages) <= max_micros
   proved require monitor.meters[table].share_at(monitor.tables[table].curve, start).is_same(used)
   claim succeeds and identical(monitor.tables, old monitor.tables) and monitor.now <= result
   claim succeeds and result.micros() == start.micros() + micros_in(stages)
@@ -297,7 +298,7 @@ pub fn wait_comes_true(
   wait: Duration,
 ) -> ProofOnly<Bool> {
   require table < monitor.tables.size, wait >= 0s
-  require monitor.now.micros() + wait.micros() + job.length.micros() <= 1 << 60
+  require monitor.now.micros() + wait.micros() + job.length.micros() <= max_micros
   claim succeeds and result
 
   planned = monitor.wait_needed(job)
@@ -329,7 +330,7 @@ fn repeat_stages(
   spec first = (old monitor).meters[table]
   require table < monitor.tables.size, runs >= 0, monitor.now <= start
   proved require every stage in stages { stage.length >= 0s }
-  proved require start.micros() + runs * period <= 1 << 60
+  proved require start.micros() + runs * period <= max_micros
   proved require monitor.meters[table].share_at(monitor.tables[table].curve, start).is_same(used)
   claim succeeds and identical(monitor.tables, old monitor.tables)
   claim succeeds and result.micros() == start.micros() + runs * period
@@ -363,7 +364,7 @@ pub fn repeats_come_true(
   runs: Int,
 ) -> ProofOnly<Bool> {
   require table < monitor.tables.size, runs >= 1
-  require max(monitor.now.micros(), 0) + runs * job.length.micros() <= 1 << 60
+  require max(monitor.now.micros(), 0) + runs * job.length.micros() <= max_micros
   claim succeeds and result
 
   planned = monitor.trips_if_repeated(job).first_where(trip => trip.table == table)
@@ -402,7 +403,7 @@ pub fn rest_comes_true(
   start: Duration,
 ) -> ProofOnly<Bool> {
   require table < tables.size, runs >= 0, rest.length >= 0s
-  require start.micros() + runs * (job.length.micros() + rest.length.micros()) <= 1 << 60
+  require start.micros() + runs * (job.length.micros() + rest.length.micros()) <= max_micros
   claim succeeds and result
 
   spec curve = tables[table].curve

@@ -58,6 +58,13 @@ pub spec fn used_after_runs(curve: Curve, start: Share, stages: [Stage], runs: I
   used_after(curve, used_after_runs(curve, start, stages, runs - 1), stages)
 }
 
+// Whether none of those runs trips a table.
+pub spec fn are_safe(curve: Curve, start: Share, stages: [Stage], runs: Int) -> Bool {
+  every done in 0..runs {
+    not trips_in(curve, used_after_runs(curve, start, stages, done), stages)
+  }
+}
+
 // Whether one of those runs has tripped a table by `time`.
 pub spec fn runs_trip_by(
   curve: Curve,

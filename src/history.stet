@@ -1,5 +1,5 @@
 // What the spec says of one table after a whole run of samples and changes, and why a meter agrees
-// with it.
+// with it. Only claims use this.
 
 part proofs/history
 
@@ -7,18 +7,11 @@ import ./curve { Curve }
 import ./meter { Meter, stays_right }
 import ./share { Share, same_are_whole_together, same_is_transitive }
 
-pub data Sample { at: Duration, level: Int }
-
 // From `at` until the next spell, the level is `level` and counts by `curve`. Each sample begins a
 // spell, and so does each change of table, with the level of the one before.
 pub data Spell { at: Duration, level: Int, curve: Curve }
 
 pub spec fn Spell.permitted(self) -> Duration? { @curve.permitted(@level) }
-
-// The spells of a table that's never changed.
-pub spec fn spells_of(curve: Curve, samples: [Sample]) -> [Spell] {
-  samples.map(sample => Spell { at: sample.at, level: sample.level, curve })
-}
 
 // What's used at `time`, if the last spell holds until then.
 pub spec fn used_at(spells: [Spell], time: Duration) -> Share {

@@ -1,5 +1,7 @@
 // A job to ask about before it runs.
 
+import ./ends { longest, max_micros }
+
 // A level that's held for a length of time. A length of 0s counts as a sample of no length does, so
 // it still trips a step of 0s.
 pub data Stage { level: Int, length: Duration }
@@ -17,8 +19,6 @@ pub InvalidJob is Shown {
   }
 }
 
-pub const longest = Duration.from_seconds(Int.max_value())
-
 // Stages that follow each other with no gap, such as a start and then a run.
 pub type Job { pub readonly stages: List<Stage>, pub readonly length: Duration }
   claim every stage in @stages { stage.length >= 0s }
@@ -28,7 +28,7 @@ pub spec fn micros_in(stages: [Stage]) -> Int { stages.sum(stage => stage.length
 
 pub fn Job.new(stages: [Stage]) -> Job fails InvalidJob {
   claim succeeds
-    == ((every stage in stages { stage.length >= 0s }) and 0 < micros_in(stages) <= 1 << 60)
+    == ((every stage in stages { stage.length >= 0s }) and 0 < micros_in(stages) <= max_micros)
   claim if succeeds { result.stages == stages }
 
   if stages.find_where(stage => stage.length < 0s) is some(position) {

@@ -7,11 +7,9 @@
 part proofs/meter
 
 import ./curve { Curve }
+import ./ends { beginning, max_micros }
 import ./share { Share, after_in_parts, same_after, same_are_whole_together, same_is_transitive }
 import ./usage { Usage }
-
-// No sample can be earlier than this.
-pub const beginning = Duration.from_seconds(Int.min_value())
 
 pub type Meter {
   // How long the present level is permitted, or none while the table is recovering.
@@ -31,7 +29,7 @@ pub type Meter {
 
 // Whether a trip comes by a deadline in microseconds, unless that's later than any Duration.
 pub spec fn is_by(trip_time: Duration?, deadline: Int) -> Bool {
-  deadline > 1 << 60 or trip_time is some(time) and time.micros() <= deadline
+  deadline > max_micros or trip_time is some(time) and time.micros() <= deadline
 }
 
 pub fn Meter.fresh() -> Meter {

@@ -4,7 +4,8 @@
 import big { Integer }
 import ./curve { Curve }
 import ./effect { Effect }
-import ./job { Job, longest }
+import ./ends { longest }
+import ./job { Job }
 import ./scale { Scale, lesser }
 import ./usage { Usage }
 

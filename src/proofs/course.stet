@@ -63,12 +63,6 @@ pub proof fn first_stage_decides(
   }
 }
 
-pub spec fn are_safe(curve: Curve, start: Share, stages: [Stage], runs: Int) -> Bool {
-  every done in 0..runs {
-    not trips_in(curve, used_after_runs(curve, start, stages, done), stages)
-  }
-}
-
 pub proof fn safe_runs_never_trip(
   curve: Curve,
   start: Share,

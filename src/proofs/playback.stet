@@ -1,9 +1,9 @@
 // Why a meter that's given a plan's levels does what src/course.stet says. Only proofs use this.
 
-import ./course { stay_trips }
-import ./curve { Curve }
-import ./meter { Meter, counts_on, stays_right }
-import ./share { Share }
+import ../course { stay_trips }
+import ../curve { Curve }
+import ../meter { Meter, counts_on, stays_right }
+import ../share { Share }
 
 // A meter that hasn't tripped is left at its present level from `start` to `end`.
 pub proof fn waited(meter: Meter, curve: Curve, used: Share, start: Duration, end: Duration) {
