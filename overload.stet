@@ -2,8 +2,21 @@
 // that layered tables act in the intended order. It also plans a job, so that nothing trips.
 //
 // A level is a whole number in a unit of your choice, such as milliamps or percent of a rating.
+//
+// The calls come in this order:
+// - To describe a limit: `Table.new` and `permitted`.
+// - To follow a changing level: `Monitor.new`, `sample`, `used`, `has_tripped`, `trip_time`,
+//   `next_trip`, `rearm` and `change_table`, or `replay` for a recording.
+// - To plan a job that you've made with `Job.new`: `wait_needed`, `trips_if_repeated` and
+//   `rest_needed`.
+// - To check layers: `conflicts`.
+//
+// Each begins with its claims, whose terms are defined in src/terms.stet. To read this file without
+// them, run `stet doc overload.stet --code`.
 
 pub module
+
+part src/terms
 
 must only panic explicitly
 
@@ -13,10 +26,10 @@ import ./src/ends { beginning }
 import ./src/history { Spell, follows, follows_sample, has_run_out }
 import ./src/job
 import ./src/meter { Meter, starts_from }
-import ./src/share { Share }
 import ./src/order { conflicts_between, is_out_of_order, is_true_conflict }
 import ./src/pause { shortest_for_all }
 import ./src/plan { first_trip, safe_rests, safe_waits }
+import ./src/share { Share }
 
 pub type Step = curve.Step
 pub type Recovery = curve.Recovery
@@ -118,22 +131,10 @@ pub fn Monitor.sample(edit self, at: Duration, level: Int) -> List<Trip<Outcome>
     every trip in result { old @now <= trip.at <= at }
   }
 
-  // Exactly the new trips are returned, once each, earliest first and then by table.
+  // Exactly the new trips are returned, each with its own table's outcome.
+  claim if succeeds { are_the_new_trips(result, old self, self) }
   claim if succeeds {
-    every trip in result { is_new_trip(trip, old self, self) }
-  }
-
-  claim if succeeds {
-    every index in 0..@tables.size {
-      result.count(trip => trip.table == index)
-        == if newly_tripped(index, old self, self) { 1 } else { 0 }
-    }
-  }
-
-  claim if succeeds {
-    every j in 0..result.size {
-      every i in 0..j { is_before(result[i], result[j]) }
-    }
+    every trip in result { identical(trip.outcome, @tables[trip.table].outcome) }
   }
 
   if at < @now { fail OutOfOrder { at, previous: @now } }
@@ -154,33 +155,10 @@ pub fn Monitor.sample(edit self, at: Duration, level: Int) -> List<Trip<Outcome>
 
   @now = at
   @level = level
+
+  // The trips were found in the order of the tables, and the sort is stable, so ties stay in it.
   trips.sort_by(trip => trip.at)
   trips
-}
-
-spec fn is_before<Outcome: Owned + Copy>(first: Trip<Outcome>, second: Trip<Outcome>) -> Bool {
-  first.at < second.at or first.at == second.at and first.table < second.table
-}
-
-spec fn newly_tripped<Outcome: Owned + Copy>(
-  table: Int,
-  before: Monitor<Outcome>,
-  after: Monitor<Outcome>,
-) -> Bool {
-  0 <= table < before.meters.size
-    and table < after.meters.size
-    and not before.meters[table].has_tripped(before.now)
-    and after.meters[table].has_tripped(after.now)
-}
-
-spec fn is_new_trip<Outcome: Owned + Copy>(
-  trip: Trip<Outcome>,
-  before: Monitor<Outcome>,
-  after: Monitor<Outcome>,
-) -> Bool {
-  newly_tripped(trip.table, before, after)
-    and after.meters[trip.table].trip_time == trip.at
-    and identical(trip.outcome, after.tables[trip.table].outcome)
 }
 
 // Returns the fraction of a table's tolerance that was used as of the latest sample, from 0 to 1.
@@ -189,13 +167,6 @@ pub fn Monitor.used(self, table: Size) -> F64 {
   require table < @tables.size
 
   @meters[table].usage_at(@tables[table].curve, @now).fraction()
-}
-
-// The exact fraction that `used` rounds.
-internal spec fn Monitor.share_used(self, table: Size) -> Share {
-  require table < @tables.size
-
-  @meters[table].share_at(@tables[table].curve, @now)
 }
 
 // A table that has tripped stays so until it's rearmed.
@@ -248,8 +219,10 @@ StillOverloaded is Shown {
   }
 }
 
-// Lets a table that has tripped trip again, as of the latest sample. It keeps the tolerance that it
-// has used, as a motor that's restarted is still hot. Does nothing if the table hasn't tripped.
+// Lets a table that has tripped trip again. It keeps the tolerance that it has used, as a motor
+// that's restarted is still hot. Does nothing if the table hasn't tripped.
+//
+// It takes no time of its own, and takes effect at the latest sample, so take a sample first.
 pub fn Monitor.rearm(edit self, table: Size) fails StillOverloaded {
   require table < @tables.size
   spec before = old @meters[table]
@@ -333,29 +306,16 @@ pub fn Monitor.change_table(
     time >= at
   }
 
-  // Exactly the new trips are returned, once each, earliest first and then by table. Only one that
-  // wasn't due anyway has the new outcome.
+  // Exactly the new trips are returned. Only one that wasn't due anyway has the new outcome.
+  claim if succeeds { are_the_new_trips(result, before, self) }
   claim if succeeds {
     every trip in result {
-      newly_tripped(trip.table, before, self)
-        and @trip_time(trip.table) == trip.at
-        and if before.meters[trip.table].has_tripped(at) {
-          identical(trip.outcome, before.tables[trip.table].outcome)
-        } else {
-          trip.table == table and trip.at == at and identical(trip.outcome, replacement.outcome)
-        }
+      if before.meters[trip.table].has_tripped(at) {
+        identical(trip.outcome, before.tables[trip.table].outcome)
+      } else {
+        trip.table == table and trip.at == at and identical(trip.outcome, replacement.outcome)
+      }
     }
-  }
-
-  claim if succeeds {
-    every index in 0..@tables.size {
-      result.count(trip => trip.table == index)
-        == if newly_tripped(index, before, self) { 1 } else { 0 }
-    }
-  }
-
-  claim if succeeds {
-    every i in 1..result.size { is_before(result[i - 1], result[i]) }
   }
 
   level = @level else {
@@ -376,128 +336,6 @@ pub fn Monitor.change_table(
   }
 
   trips
-}
-
-// Returns the shortest wait, from the latest sample, after which a job can run with no trip in the
-// wait or the job. The present level holds during the wait. Returns none if no wait will do, or
-// only one that's longer than the largest Duration.
-//
-// A table that has tripped counts as rearmed, so rearm it before the job.
-pub fn Monitor.wait_needed(self, job: Job) -> Duration? {
-  claim never panics except ["deep recursion"]
-  claim if result is some(wait) {
-    wait >= 0s and every table in 0..@tables.size { @can_start_after(wait, table, job) }
-  }
-
-  // No shorter wait will do, and if the answer is none, no wait at all.
-  claim every wait: Duration {
-    if wait >= 0s and every table in 0..@tables.size { @can_start_after(wait, table, job) } {
-      result is some(least) and least <= wait
-    }
-  }
-
-  shortest_for_all(
-    @tables.size,
-    table => safe_waits(@tables[table].curve, @meters[table], @now, job),
-  )
-}
-
-// Whether one table, once it's rearmed, gets through a wait and then the job with no trip.
-internal spec fn Monitor.can_start_after(self, wait: Duration, table: Size, job: Job) -> Bool {
-  require table < @tables.size
-
-  present = @meters[table].permitted
-  gets_through(@tables[table].curve, @share_used(table), present, wait.micros(), job.stages)
-}
-
-// A trip that a job would cause, `after` the latest sample. Runs count from 1, and a trip at the
-// instant when one ends belongs to it.
-pub data PlannedTrip<Outcome: Owned + Copy> {
-  after: Duration,
-  table: Size,
-  outcome: Outcome,
-  run: Int,
-}
-
-// Returns each table's first trip if a job starts at the latest sample, and runs again and again
-// with no gap. The earliest comes first, and ties are in the order of the tables. A table is left
-// out if it never trips, or only after the largest Duration.
-//
-// A table that has tripped counts as rearmed, and one that can't be rearmed trips at once.
-pub fn Monitor.trips_if_repeated(self, job: Job) -> List<PlannedTrip<Outcome>> {
-  claim never panics except ["deep recursion"]
-  claim every trip in result {
-    trip.table < @tables.size and identical(trip.outcome, @tables[trip.table].outcome)
-  }
-
-  claim every trip in result { @is_first_trip(trip.table, job, trip.after, trip.run) }
-  claim every table in 0..@tables.size {
-    result.count(trip => trip.table == table) == if @never_trips(table, job) { 0 } else { 1 }
-  }
-
-  claim every i in 1..result.size {
-    (result[i - 1].after, result[i - 1].table) < (result[i].after, result[i].table)
-  }
-
-  var trips = List<PlannedTrip<Outcome>>()
-  for index, table in @tables {
-    invariant every j in 0..trips.size {
-      trips[j].table < index and every i in 0..j { trips[i].table < trips[j].table }
-    }
-
-    invariant every done in 0..@tables.size {
-      trips.count(trip => trip.table == done)
-        == if done >= index or @never_trips(done, job) { 0 } else { 1 }
-    }
-
-    (after, run) = first_trip(table.curve, @meters[index], @now, job) else continue
-    prove @has_tripped_by(after, run, index, job)
-    trips.push(PlannedTrip { after, table: index, outcome: table.outcome, run })
-  }
-
-  trips.sort_by(trip => (trip.after, trip.table))
-  trips
-}
-
-// Whether one table, once it's rearmed, has tripped by `time` in the first `runs` runs of a job.
-internal spec fn Monitor.has_tripped_by(
-  self,
-  time: Duration,
-  runs: Int,
-  table: Size,
-  job: Job,
-) -> Bool {
-  require table < @tables.size
-
-  present = @meters[table].permitted
-  repeats_trip_by(
-    @tables[table].curve,
-    @share_used(table),
-    present,
-    job.stages,
-    runs,
-    time.micros(),
-  )
-}
-
-internal spec fn Monitor.is_first_trip(
-  self,
-  table: Size,
-  job: Job,
-  after: Duration,
-  run: Int,
-) -> Bool {
-  table < @tables.size and run >= 1 and every runs in 1..=Int.max_value() {
-    every time: Duration {
-      @has_tripped_by(time, runs, table, job) == (run <= runs and after <= time)
-    }
-  }
-}
-
-internal spec fn Monitor.never_trips(self, table: Size, job: Job) -> Bool {
-  table < @tables.size and every runs in 1..=Int.max_value() {
-    every time: Duration { not @has_tripped_by(time, runs, table, job) }
-  }
 }
 
 // One line of a recording. The level holds from `at` until the next sample.
@@ -526,9 +364,7 @@ pub fn replay<Outcome: Owned + Copy>(
   }
 
   // That leaves only the order open, and it doesn't depend on which sample showed each trip.
-  claim if succeeds {
-    every i in 1..result.size { is_before(result[i - 1], result[i]) }
-  }
+  claim if succeeds { is_earliest_first(result, trip => (trip.at, trip.table)) }
 
   var monitor = Monitor.new(tables), trips = List<Trip<Outcome>>()
   for done, sample in samples {
@@ -569,22 +405,75 @@ pub fn replay<Outcome: Owned + Copy>(
   trips
 }
 
-// The spells of a table that's never changed.
-spec fn spells_of(curve: Curve, samples: [Sample]) -> [Spell] {
-  samples.map(sample => Spell { at: sample.at, level: sample.level, curve })
+// Returns the shortest wait, from the latest sample, after which a job can run with no trip in the
+// wait or the job. The present level holds during the wait. Returns none if no wait will do, or
+// only one that's longer than the largest Duration.
+//
+// A table that has tripped counts as rearmed, so rearm it before the job.
+pub fn Monitor.wait_needed(self, job: Job) -> Duration? {
+  claim never panics except ["deep recursion"]
+  claim if result is some(wait) {
+    wait >= 0s and every table in 0..@tables.size { @can_start_after(wait, table, job) }
+  }
+
+  // No shorter wait will do, and if the answer is none, no wait at all.
+  claim every wait: Duration {
+    if wait >= 0s and every table in 0..@tables.size { @can_start_after(wait, table, job) } {
+      result is some(least) and least <= wait
+    }
+  }
+
+  shortest_for_all(
+    @tables.size,
+    table => safe_waits(@tables[table].curve, @meters[table], @now, job),
+  )
 }
 
-// The trip has its table's outcome, and is at the first microsecond when that table had run out.
-spec fn is_true_trip<Outcome: Owned + Copy>(
-  trip: Trip<Outcome>,
-  tables: [Table<Outcome>],
-  samples: [Sample],
-) -> Bool {
-  trip.table < tables.size
-    and identical(trip.outcome, tables[trip.table].outcome)
-    and every time: Duration {
-      has_run_out(spells_of(tables[trip.table].curve, samples), 0, time) == (trip.at <= time)
+// A trip that a job would cause, `after` the latest sample. Runs count from 1, and a trip at the
+// instant when one ends belongs to it.
+pub data PlannedTrip<Outcome: Owned + Copy> {
+  after: Duration,
+  table: Size,
+  outcome: Outcome,
+  run: Int,
+}
+
+// Returns each table's first trip if a job starts at the latest sample, and runs again and again
+// with no gap. The earliest comes first, and ties are in the order of the tables. A table is left
+// out if it never trips, or only after the largest Duration.
+//
+// A table that has tripped counts as rearmed, and one that can't be rearmed trips at once.
+pub fn Monitor.trips_if_repeated(self, job: Job) -> List<PlannedTrip<Outcome>> {
+  claim never panics except ["deep recursion"]
+  claim every trip in result {
+    trip.table < @tables.size and identical(trip.outcome, @tables[trip.table].outcome)
+  }
+
+  claim every trip in result { @is_first_trip(trip.table, job, trip.after, trip.run) }
+  claim every table in 0..@tables.size {
+    result.count(trip => trip.table == table) == if @never_trips(table, job) { 0 } else { 1 }
+  }
+
+  claim is_earliest_first(result, trip => (trip.after, trip.table))
+
+  var trips = List<PlannedTrip<Outcome>>()
+  for index, table in @tables {
+    invariant every j in 0..trips.size {
+      trips[j].table < index and every i in 0..j { trips[i].table < trips[j].table }
     }
+
+    invariant every done in 0..@tables.size {
+      trips.count(trip => trip.table == done)
+        == if done >= index or @never_trips(done, job) { 0 } else { 1 }
+    }
+
+    (after, run) = first_trip(table.curve, @meters[index], @now, job) else continue
+    prove @has_tripped_by(after, run, index, job)
+    trips.push(PlannedTrip { after, table: index, outcome: table.outcome, run })
+  }
+
+  trips.sort_by(trip => (trip.after, trip.table))
+  trips
 }
 
 // Returns the shortest rest at `level` after each run that lets a job repeat for ever with no trip,
@@ -656,19 +545,4 @@ pub fn conflicts<Outcome: Owned + Copy>(
   }
 
   found
-}
-
-// The conflicts that name this pair cover exactly the levels at which it's out of order.
-spec fn is_pair_checked<Outcome: Owned + Copy>(
-  found: [Conflict],
-  layers: [Table<Outcome>],
-  primary: Int,
-  backup: Int,
-  margin: Duration,
-) -> Bool {
-  0 <= primary < backup < layers.size and every level in Int.min_value()..=Int.max_value() {
-    (any conflict in found {
-      conflict.primary == primary and conflict.backup == backup and conflict.covers(level)
-    }) == is_out_of_order(layers[primary].permitted(level), layers[backup].permitted(level), margin)
-  }
 }
