@@ -4,7 +4,11 @@ moments. Give this package stepped tables of level against permitted duration, a
 level, and it says which table trips and when. It also finds the steady levels at which a backup
 would act before its primary, and plans a job so that nothing trips.
 
-Add it with `stet add DIR local/overload`, where DIR is this folder.
+## Getting started
+This is a package for Stet programs to import. To try it, make a program with
+`stet new motor tool empty`. In that new folder, run `stet add DIR local/overload`, where DIR is
+this package's folder. Then save this example as src/main.stet, and run `stet run src/main.stet`.
+It prints the two lines below it.
 
 ```stet
 import local/overload { Monitor, Recovery, Step, Table, conflicts }
@@ -28,7 +32,8 @@ fn main() {
 stop the motor at 300s
 at 400 and above, backup 1 acts after 60s and primary 0 acts after 180s
 ```
-demo/main.stet is a longer example, with recovery and forecasts.
+For a longer example, with recovery and forecasts, run `stet run demo/main.stet` in this package's
+folder.
 
 ## How it counts
 - A level is a whole number in your own unit, and holds from its sample until the next. A time is a
@@ -38,7 +43,14 @@ demo/main.stet is a longer example, with recovery and forecasts.
 - Below the lowest step, tolerance comes back evenly at the recovery rate.
 - The sums are exact fractions. A table trips at the first microsecond when all of its tolerance is
   used, even if that's between two samples.
+- The tolerance used stops at zero and at the whole. So a long rest earns no extra time, and an hour
+  past a trip recovers as fast as a moment.
+- A table stays tripped until it's rearmed, and reports no later overload until then.
+- In a list of trips the earliest comes first, and ties are in the order of the tables.
 
+NOTES.md has the finer rules, such as what happens when samples share a time.
+
+## Following a level
 | Call | What it does |
 |-|-|
 | `Table.new(steps, recovery, outcome)` | Makes a table, or fails with `InvalidTable`. The outcome is any value of yours. |
@@ -48,18 +60,23 @@ demo/main.stet is a longer example, with recovery and forecasts.
 | `monitor.next_trip()` | Says what trips next if the level holds, so that you can set a timer. |
 | `monitor.used(table)` | Gives the fraction of tolerance used, from 0 to 1. |
 | `monitor.has_tripped(table)`, `monitor.trip_time(table)` | Say whether it has tripped, and when it did or will. |
-| `monitor.rearm(table)` | Lets it trip again, keeping what it has used. Fails with `StillOverloaded` if it would trip at once. **Take a sample first.** A rearm takes no time of its own, and takes effect at the latest sample, so one that follows a repeat is a later rearm, and may be refused. |
+| `monitor.rearm(table)` | Lets it trip again, keeping what it has used. Fails with `StillOverloaded` if it would trip at once. **Take a sample first,** as the next paragraph explains. |
 | `monitor.change_table(at, table, replacement)` | Repeats the latest sample at `at`, and then puts another table in its place. Returns the new trips up to `at`, and fails, as `sample` does. |
-| `replay(tables, samples)` | Returns each table's first trip in a recording, up to its last sample. It never rearms. |
-| `conflicts(layers, margin = 0s)` | Lists the ranges of steady levels at which a later table acts before an earlier one, or less than `margin` after it. **Pass a margin, even `1us`, to catch ties.** |
+| `replay(tables, samples)` | Returns each table's first trip in a recording, up to its last sample. It never rearms, and fails as `sample` does. |
 
-`conflicts` supposes that both tables start fresh. Tables that pass it can still trip out of order
-under a changing level, as when the backup recovers more slowly, so `replay` your real loads too, or
+A rearm takes no time of its own, and takes effect at the latest sample. So take a sample at the
+present time before you call `rearm`. A rearm that follows a repeated sample is a later rearm, and
+is refused if by then the table is overloaded and has no tolerance left.
+
+## Checking layers
+List your tables in the order that they should act, and call `conflicts(layers, margin = 0s)`. It
+returns the ranges of steady levels at which a later table, the backup, acts before an earlier one,
+its primary, or less than `margin` after it. That includes any level at which only the backup acts.
+**Pass a margin, even `1us`, to catch ties,** since without one a tie isn't a conflict.
+
+The check supposes that both tables start fresh. Tables that pass it can still trip out of order
+under a changing level, as when the backup recovers more slowly. So `replay` your real loads too, or
 ask what trips if a job repeats.
-
-A monitor keeps no history. With ten steps, a sample takes about 20 ns for each table, or under a
-microsecond if it moves to another step. That grows with the number of unrelated durations visited,
-to about 5 µs for 1,000 steps and 40 µs for 10,000.
 
 ## Changing a table
 Ratings change in service. Any table can take the place of any other, with its own steps, recovery
@@ -83,19 +100,17 @@ fn main() {
 ```
 slow at 12s
 ```
-- The fraction of tolerance used carries over exactly. A table that has tripped stays so until it's
-  rearmed.
-- The present level holds up to the change, for every table, and the change then counts as the latest
-  sample. A monitor with no sample ignores the time, and is as though made with the new table.
+- The fraction of tolerance used carries over exactly. But a new table that permits the present
+  level for `0s` uses all that was left, and changing back doesn't undo that.
+- A table that has tripped stays so until it's rearmed.
+- The present level holds up to the change, for every table, and the change then counts as the
+  latest sample. A monitor with no sample ignores the time, and is as though made with the new
+  table.
 - **Act on the trips that a change returns,** since no sample returns them again. A table that runs
   out by then, even at that very instant, trips with its old outcome. The change itself trips a
   table, with the new outcome, if it permits the present level for `0s`, or overloads a rearmed
   table that has nothing left.
 - A change may move the next trip, so reset your timer, and ask again about any job.
-
-A change takes under a microsecond more than a sample while the same few tables take turns. The
-exact sums grow with each unrelated duration that's visited, until the table has used nothing or
-everything. After 10,000 such durations a change takes about 60 µs, and after 100,000 about 0.5 ms.
 
 ## Planning a job
 A job is a list of stages, each a level held for a length of time. Ask about it before it runs:
@@ -145,12 +160,8 @@ so rest for 18s after each run
   table permits for `0s`.
 - A monitor's answers are lengths of time from its latest sample, so take a sample before you ask.
 - A tripped table counts as rearmed, but asking changes nothing, so `rearm` it before the job. One
-  that can't be rearmed counts as tripping at once.
+  that can't be rearmed counts as tripping at once, in run 1.
 - The answers have no safety margin. A job that starts 1us before its wait is over trips.
-
-The time that a question takes doesn't grow with the wait or the number of runs. With 100 stages at
-unrelated durations and ten tables, each takes about 2 ms. That grows with the square of the number
-of such durations, to about 0.1 s for 1,000 and 15 s for 10,000.
 
 ## Limits
 - **A monitor can't be saved, so a restart gives all tolerance back.** To carry on, log each sample,
@@ -165,64 +176,57 @@ of such durations, to about 0.1 s for 1,000 and 15 s for 10,000.
 - **A recording that ends in an overload needs a closing sample to show its trip,** since `replay`
   stops at the last sample. Repeat the last level at the time when the recording ended.
 
+## Speed
+- A monitor keeps no history. With ten steps, a sample takes about 20 ns for each table, or under a
+  microsecond if it moves to another step. That grows with the number of unrelated durations
+  visited, to about 5 µs for 1,000 steps and 40 µs for 10,000.
+- A change takes under a microsecond more than a sample while the same few tables take turns. The
+  exact sums grow with each unrelated duration that's visited, until the table has used nothing or
+  everything. After 10,000 such durations a change takes about 60 µs, and after 100,000 it takes
+  about 0.5 ms.
+- The time that a plan takes doesn't grow with the wait or the number of runs. With 100 stages at
+  unrelated durations and ten tables, each takes about 2 ms. That grows with the square of the
+  number of such durations, to about 0.1 s for 1,000 and 15 s for 10,000.
+
 ## What's proved
-**Counting.** src/share.stet and src/history.stet state the rules in plain fractions.
-- After any samples, rearms and changes, the tolerance used is exactly what the overloads have taken
-  and the rests have given back. Each stretch of time counts by the table that was in place then.
-  The count stops at zero and at the whole, so an overload adds nothing once all is used.
-- A table trips at the first microsecond when it's overloaded and has no tolerance left. It doesn't
-  trip again until it's rearmed.
-- On a new monitor, a steady level trips after exactly its listed duration. Nothing that came
-  before, even a long rest, lets a level last longer than that.
-- Repeating a sample at an unchanged level never alters a trip time, whatever changes of table come
-  before or after it. That leaves out a rearm straight after the repeat, since a rearm takes effect
-  at the latest sample.
+The three promises in SPEC.md are proved:
+1. **Repeating a sample at an unchanged level never alters a trip time,** whatever changes of table
+   come before or after it. A rearm straight after the repeat is a later rearm, and isn't covered.
+2. **Starting fresh, a steady level trips after exactly its listed duration.**
+3. **Recovery never takes the tolerance used below zero,** so no rest lets a level last longer than
+   its listed duration.
 
-**Calls.**
-- `Table.new` refuses just the tables that NOTES.md lists, and `Job.new` just the jobs that are
-  described above. Both keep what they're given.
-- `sample` and `change_table` return just the trips that are new by their time, each once.
-- `replay` returns the first trip of each table that trips by the last sample.
-- `sample`, `change_table` and `replay` fail just when time goes back, and then change nothing.
-- `next_trip` gives the trip that `sample` will return next, if the level holds and no table is
-  changed or rearmed.
-- `rearm` keeps the tolerance used and leaves the other tables alone. It fails only for a tripped
-  table that's overloaded and has no tolerance left, and then changes nothing.
-- `change_table` gives no tolerance back, and leaves the other tables alone. The fraction used
-  carries over exactly, unless the new table permits the present level for 0s, which uses it all.
-- A table that runs out by the time of its change keeps that trip time, and the trip has the old
-  outcome. A new table never trips before it's in place.
-- Changing a table to an equal one does just what a repeated sample does. A monitor that's changed
-  before its first sample is the same as one that was made with the new table, whatever the time.
-- For every pair of layers, `conflicts` covers exactly the steady levels at which the backup trips
-  and the primary doesn't trip at least `margin` sooner, if both start fresh. So with no margin, a
-  tie isn't a conflict. Each range quotes the durations that hold throughout it.
-- Every trip has its exact time and its own table's outcome. A list of trips has the earliest first,
-  and ties in the order of the tables.
-- Given a valid position and margin, `sample`, `rearm`, `change_table`, `replay`, `conflicts` and
-  the three calls below don't panic, short of running out of memory or stack.
+These are proved too:
+- **Counting.** After any samples, rearms and changes, the tolerance used and the trip times follow
+  "How it counts" exactly. Each trip is returned once, in order, with its time and outcome, and
+  `next_trip` foretells the next if nothing changes.
+- **Rearms and changes.** Neither gives tolerance back or touches another table. A new table never
+  trips before it's in place, and a change to an equal one does just what a repeated sample does.
+- **Layers.** `conflicts` covers exactly the levels that "Checking layers" describes, and quotes the
+  right durations.
+- **Plans.** A monitor that's rearmed, keeps its tables and is given just the planned levels trips
+  when the plan said, and not otherwise. A wait or a rest is the shortest that will do, and none
+  means that none will. **A rest is proved safe only if every table starts fresh,** and each rest
+  lasts just that long.
+- **Failures.** `Table.new` refuses just the tables that NOTES.md lists. The other calls fail just
+  when this page says, and then change nothing. Given a valid position and margin, `sample`,
+  `rearm`, `change_table`, `replay`, `conflicts` and the three plans don't panic, short of running
+  out of memory or stack.
 
-**Plans.** These hold for a real monitor that's given just the planned levels, if you first rearm
-its tripped tables and then change none. They cover times up to the largest Duration, and a longer
-wait or rest counts as none. src/course.stet states the rules, a stage at a time.
-- If the present level holds for the wait that `wait_needed` gives, nothing trips in the wait or the
-  job. Any shorter wait ends in a trip. If the answer is none, no wait will do.
-- `trips_if_repeated` gives the time and run of the first trip of each table that trips.
-- **If every table starts fresh,** and each run is followed by just the rest that `rest_needed`
-  gives, at the level that you gave, nothing trips in any number of runs. Any shorter rest ends in a
-  trip, though perhaps only after the largest Duration. If the answer is none, no rest will do.
-- Asking can't change a monitor, since these calls only read it.
+The proofs cover times up to the largest Duration, so a rest that's too short may only trip after
+that. They're about calls that return, are checked for the types of outcome that this project uses,
+and take the claims of Stet's own libraries, such as `big`, as given. The exact claims are in
+overload.stet and proved.stet, and `stet prove --thorough` checks them.
 
-The proofs are checked for the types of outcome that this project uses. They're about calls that
-return, and take the claims of Stet's own libraries, such as `big`, as given.
+## What's only tested
+- Only tests check the float that `used` gives, and the reason and wording of a refusal.
+- Only tests check how conflicts are ordered, split and printed, and that the same steps in another
+  order make an equal table.
+- The scripts in test/ time plans and changes. Tests also check that the fractions don't grow with
+  the number of samples, or of changes among the same tables.
+- test/release.sh checks that a program which imports the package can be released. It releases each
+  example above, and a program that makes every call.
+- A table's position and a margin's sign are checked at run time. A bad one panics, which is tested.
 
-**Only tested:** the float that `used` gives, the reason and wording of a refusal, how conflicts are
-ordered, split and printed, that the same steps in another order make an equal table, and that the
-fractions don't grow with the number of samples, or of changes among the same tables. The monitor is
-also tested against two models, which change tables too. One takes a microsecond at a time, and the
-other draws durations and waits of every size up to 36,000 years. Plans are also tested against a
-monitor that tries each wait or rest in turn. The speed of plans and changes is only tested, by the
-scripts in test/. So is that a program which imports the package can be released: test/release.sh
-releases each example above, and a program that makes every call.
-
-**Checked at run time:** a table's position and a margin's sign. A bad one panics, which is tested.
+Besides the proofs, the monitor is tested against two slow models, and plans against a monitor that
+tries each wait or rest in turn. `stet test --thorough --scripts` runs all of the tests.
