@@ -374,6 +374,7 @@ pub fn repeats_come_true(
   prove asked.has_tripped_by(0s, 1, table, job)
     == (planned is some(trip) and trip.run <= 1 and trip.after <= 0s)
   monitor.rearm(table) catch _ {
+    // The planned trip is by 0s, and isn't before it.
     prove not asked.has_tripped_by(-1us, 1, table, job)
     return proof_only(planned is some(trip) and trip.after == 0s and trip.run == 1)
   }

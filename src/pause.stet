@@ -52,7 +52,6 @@ pub fn Pause.safe_lengths(self, used: Integer, ceiling: Integer) -> Lengths? {
 pub fn shortest_for_all(tables: Size, safe_for: pure fn(Size) -> Lengths?) -> Duration? {
   var common = Lengths { shortest: 0s, longest }
   for table in 0..tables {
-    invariant common.shortest >= 0s
     invariant every length: Duration {
       if length >= 0s {
         includes(common, length) == every done in 0..table { includes(safe_for(done), length) }

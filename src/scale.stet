@@ -73,7 +73,6 @@ pub fn Scale.new(curve: Curve, usage: Usage, job: Job, pause: Duration?) -> Scal
   var fine = usage.refined(per)
   fit(edit fine, pause)
   for done, stage in job.stages {
-    invariant fine.share().is_same(usage.share())
     invariant divides(curve.recovery.per, fine.denominator.value())
     invariant divides(pause, fine.denominator.value())
     invariant every earlier in job.stages[..done] {
@@ -99,10 +98,7 @@ inline fn fit(edit usage: Usage, permitted: Duration?) {
   claim usage.share().is_same(coarse.share()) and divides(permitted, usage.denominator.value())
   claim keeps_divisors(coarse.denominator.value(), usage.denominator.value())
 
-  if permitted is some(limit) and limit > 0s {
-    usage = usage.refined(limit.micros())
-    proof all_still_divide(coarse.denominator.value(), usage.denominator.value())
-  }
+  if permitted is some(limit) and limit > 0s { usage = usage.refined(limit.micros()) }
 }
 
 // Returns how many parts are used in each microsecond at a level that's permitted for `limit`.

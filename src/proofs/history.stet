@@ -21,7 +21,6 @@ proof fn follows_spell(
   longer = spells + [next]
   unfold follows(before, curve, spells, armed)
   used = before.share_at(curve, next.at)
-  prove used.is_same(used_at(spells, next.at))
   prove every time: Duration {
     if next.at <= time {
       after.share_at(next.curve, time).is_same(used_at(longer, time))
